@@ -1,0 +1,32 @@
+# Notes
+
+## Open questions about the spec
+
+1. **When do finds "disagree" with a phase?** The spec doesn't say, and gives a phase no years. Here
+   the director gives each phase a first and a last year. A layer is flagged if its earliest date is
+   after the last, or if all of its datable types had stopped being made before the first. The mean
+   date raises no flag, since a type that was made for centuries can pull it out of the right phase.
+2. **Do intrusive finds count in the mean date?** The spec excludes them only from the earliest
+   date, so here they count in the mean and in totals. Many archaeologists would leave them out.
+3. **What is a pit?** Fragments are counted by layer, so here a pit is the group of layers that fill
+   it. Those may be in different phases, and a pit is flagged when one of them is.
+4. **When vessels are counted, what becomes of fragments that are in none?** Here they're left out
+   of the counts and the mean. They still set the earliest date, which is the same either way.
+5. **What of a vessel whose layers are in different phases?** Here it counts once in each, and once
+   in the total for the whole dig. So a row of the vessel table can add up to more than its total.
+
+## Rules that must always hold
+
+1. A deposit's earliest date is the latest starting year among its datable finds. A find that's
+   marked as intrusive never moves it.
+2. The mean date is the middle year of each type's manufacture, weighted by its count.
+3. Undated types appear in totals, but never move a date.
+4. A vessel counts once in a layer, a pit or a phase, however many layers it's spread over.
+5. A layer is flagged when its finds disagree with its phase, and only then.
+6. No count is lost or used twice: a retry adds nothing, a type or a layer with finds can't be
+   deleted, and vessels never hold more fragments than were counted.
+7. Only the director changes types and phases, and researchers change nothing.
+
+## Other rules
+
+- One server and its database hold one dig.
