@@ -1,0 +1,27 @@
+// The tables, with the constraints that hold whichever route writes to them.
+import server/db
+import server/idempotency_sql
+
+pub type Migrations {}
+
+// At startup the server runs any of these that it hasn't run before. To change a table, add a step
+// at the end, and never edit one that has run.
+pub Migrations is db.Schema {
+  steps = [
+    // Another app has another id, so neither starts on the other's database.
+    db.app_id("8a17a56ab87402d4"),
+    idempotency_sql.create_table,
+    db.step(
+      "create_pottery_type",
+      """
+        create table pottery_type (
+          id bigserial primary key,
+          name text not null,
+          first_year integer,
+          last_year integer,
+          check ((first_year is null) = (last_year is null) and first_year <= last_year));
+        create unique index type_name on pottery_type (lower(name))
+        """,
+    ),
+  ]
+}

@@ -1,0 +1,34 @@
+import keys
+import server/scenarios { anonymous }
+import ./dig { director, server_keys, with_server }
+
+with scenarios
+with Keys, keys.KeyChecks = server_keys()
+
+test "the director adds a type, with its years or undated" {
+  with_server(() => {
+    creamware = `{"name":"Creamware","first_year":1762,"last_year":1820}`
+    expect anonymous().post("/types", creamware).status() == 401
+    expect director().post("/types", creamware).body
+      == `{"id":1,"name":"Creamware","first_year":1762,"last_year":1820}`
+    expect director().post("/types", `{"name":"Colonoware"}`).body
+      == `{"id":2,"name":"Colonoware","first_year":null,"last_year":null}`
+  })
+}
+
+test "a type needs a name of its own, and both of its years in order" {
+  with_server(() => {
+    _ = dig.add_type("Creamware", 1762, 1820)
+    expect director().post("/types", `{"name":"CREAMWARE"}`).status() == 409
+    for body in [
+      `{"name":""}`,
+      `{"name":"Creamware "}`,
+      `{"name":"Cream\u0000ware"}`,
+      `{"name":"Delft","first_year":1600}`,
+      `{"name":"Delft","first_year":1802,"last_year":1600}`,
+      `{"name":"Delft","first_year":1600,"last_year":18020}`,
+    ] {
+      expect director().post("/types", body).status() == 400
+    }
+  })
+}

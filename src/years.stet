@@ -1,0 +1,13 @@
+// The years in which a type was made, or that a phase lasted.
+
+// Years before the common era are negative. The range takes in the oldest known pottery.
+pub type Year = Int where -20_000 <= it <= 9999
+
+// Whether these are a first and a last year in order, or else are both left out.
+pub fn are_in_order(first: Year?, last: Year?) -> Bool {
+  match (first, last) {
+    (some(from), some(to)) => from <= to
+    (none, none) => true
+    else => false
+  }
+}
