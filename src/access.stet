@@ -1,8 +1,9 @@
 // Who is calling, and which tables they may change. A statement takes each table from one of these
 // functions, so a handler can't write without a caller who has the role for it.
 
+import json { Json }
 import keys
-import sql
+import sql { Row }
 import server/auth
 import server/http { Staff }
 import server/row_ids
@@ -12,20 +13,49 @@ import server/tables
 
 // In order of rank, since the library knows a role by its number.
 pub type Role = researcher | cataloger | director
+pub Role is Json
+pub Role is Row
 
 pub type Director = Staff<Text>
 
-// The admin's token is a setting, and signs in as a director.
+data TokenOwner is Row { id: Int, role: Role }
+
+// The admin's token is a setting, and signs in as a director. Every other is stored, as its hash.
 pub fn sign_in(request: http.SignInRequest, admin_token: keys.Key) -> auth.SignIn<Text> {
   proof = auth.verify_key("ADMIN_TOKEN", request.bearer(), admin_token) catch e {
     return auth.key_unavailable(e)
   }
 
-  auth.by_proof_lookup(proof, _ => :found("admin", Int(Role.director)))
+  if proof is not none {
+    return auth.by_proof_lookup(proof, _ => :found("admin", Int(Role.director)))
+  }
+
+  auth.by_hash(request.bearer(), hash => {
+    owner = Accounts.whole().find_by_token<TokenOwner>("token_hash", hash) else return :unknown
+    :found("{owner.id}", Int(owner.role))
+  })
 }
 
-// ## Tables
-// The whole team shares the dig's records.
+// ## Accounts
+
+pub type Accounts {}
+
+Accounts is tables.OfMember {
+  name = "account"
+  member_column = "id"
+}
+
+pub Accounts is row_ids.Table {
+  Key = Int
+  fn column() -> row_ids.Column { Accounts.whole().ids_in("id") }
+}
+
+pub fn accounts(director: Director) -> sql.Writable<Accounts, sql.Everyone> {
+  Accounts.whole().for_staff(director)
+}
+
+// ## The dig's records
+// The whole team may read all of these.
 
 pub type Types {}
 Types is tables.Shared { name = "pottery_type" }

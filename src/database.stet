@@ -23,5 +23,15 @@ pub Migrations is db.Schema {
         create unique index type_name on pottery_type (lower(name))
         """,
     ),
+    db.step(
+      "create_account",
+      """
+        create table account (
+          id bigserial primary key,
+          name text not null,
+          role text not null,
+          token_hash bytea unique)
+        """,
+    ),
   ]
 }

@@ -28,6 +28,12 @@ pub fn created_id(reply: Reply) -> Int {
   reply.int_at("id")
 }
 
+pub fn add_member(name: Str, role: Str) -> TestClient {
+  body = json.object().put("name", name).put("role", role)
+  id = created_id(director().post("/accounts", body.finish()))
+  with_token(name, director().post("/accounts/{id}/token", "").text_at("token"))
+}
+
 pub fn add_type(name: Str, first: Int, last: Int) -> Int {
   body = json.object().put("name", name).put("first_year", first).put("last_year", last)
   created_id(director().post("/types", body.finish()))

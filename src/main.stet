@@ -10,11 +10,13 @@ import server/config
 import server/db { Db }
 import server/http
 import ./access { Role }
+import ./accounts
 import ./database
 import ./pottery_types
 
 fn add_routes(edit router: http.Router<Text>) {
   pottery_types.add_routes(edit router)
+  accounts.add_routes(edit router)
   router.health("/healthz", () => true)
 }
 

@@ -1,0 +1,30 @@
+import keys
+import server/scenarios
+import ./dig { add_member, director, server_keys, with_server }
+
+with scenarios
+with Keys, keys.KeyChecks = server_keys()
+
+test "only a director manages accounts" {
+  with_server(() => {
+    for member in [add_member("rae", "researcher"), add_member("cal", "cataloger")] {
+      expect member.get("/accounts").status() == 403
+      expect member.post("/accounts", `{"name":"me","role":"director"}`).status() == 403
+      expect member.post("/accounts/1/token", "").status() == 403
+      expect member.delete("/accounts/1").status() == 403
+    }
+
+    listed = add_member("dee", "director").get("/accounts")
+    expect listed.json_at("items.1") == `{"id":2,"name":"cal","role":"cataloger"}`
+  })
+}
+
+test "a token stops working once it's replaced, or its account is deleted" {
+  with_server(() => {
+    (dee, dan) = (add_member("dee", "director"), add_member("dan", "director"))
+    expect dee.get("/accounts").status() == 200 and dan.get("/accounts").status() == 200
+    expect director().post("/accounts/1/token", "").status() == 201
+    expect director().delete("/accounts/2").status() == 204
+    expect dee.get("/accounts").status() == 401 and dan.get("/accounts").status() == 401
+  })
+}
