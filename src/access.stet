@@ -5,7 +5,7 @@ import json { Json }
 import keys
 import sql { Row }
 import server/auth
-import server/http { Staff }
+import server/http { SignedIn, Staff }
 import server/row_ids
 import server/tables
 
@@ -16,6 +16,8 @@ pub type Role = researcher | cataloger | director
 pub Role is Json
 pub Role is Row
 
+// Each of these lets in the roles above it too.
+pub type Member = SignedIn<Text>
 pub type Director = Staff<Text>
 
 data TokenOwner is Row { id: Int, role: Role }
@@ -65,4 +67,5 @@ pub Types is row_ids.Table {
   fn column() -> row_ids.Column { Types.whole().ids_in("id") }
 }
 
+pub fn types(_: Member) -> sql.Rows<Types> { Types.rows().read_only() }
 pub fn types_to_change(_: Director) -> sql.Writable<Types, sql.Everyone> { Types.rows() }

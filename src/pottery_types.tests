@@ -32,3 +32,21 @@ test "a type needs a name of its own, and both of its years in order" {
     }
   })
 }
+
+test "the director revises a type's years, takes them away, and deletes it" {
+  with_server(() => {
+    (rae, id) = (dig.add_member("rae", "researcher"), dig.add_type("Creamware", 1762, 1820))
+    expect director().patch("/types/{id}", `{"last_year":1825}`).status() == 200
+    expect director().patch("/types/{id}", `{"first_year":1830}`).status() == 400
+    expect director().patch("/types/{id}", `{"first_year":null}`).status() == 400
+    expect rae.get("/types").json_at("items")
+      == `[{"id":1,"name":"Creamware","first_year":1762,"last_year":1825}]`
+
+    undated = director().patch("/types/{id}", `{"first_year":null,"last_year":null}`)
+    expect undated.body == `{"id":1,"name":"Creamware","first_year":null,"last_year":null}`
+
+    expect director().delete("/types/{id}").status() == 204
+    expect director().patch("/types/{id}", `{}`).status() == 404
+    expect rae.get("/types").int_at("items.size") == 0
+  })
+}
