@@ -8,6 +8,7 @@ import server/auth
 import server/http { SignedIn, Staff }
 import server/row_ids
 import server/tables
+import server/verbs
 
 // ## Callers
 
@@ -16,8 +17,13 @@ pub type Role = researcher | cataloger | director
 pub Role is Json
 pub Role is Row
 
-// Each of these lets in the roles above it too.
+// A type can only take the rank as a plain number.
+const cataloger_rank = 1
+expect cataloger_rank == Int(Role.cataloger)
+
+// Each of these lets in the higher roles too.
 pub type Member = SignedIn<Text>
+pub type Cataloger = verbs.HasRole<Text, cataloger_rank>
 pub type Director = Staff<Text>
 
 data TokenOwner is Row { id: Int, role: Role }
@@ -69,3 +75,25 @@ pub Types is row_ids.Table {
 
 pub fn types(_: Member) -> sql.Rows<Types> { Types.rows().read_only() }
 pub fn types_to_change(_: Director) -> sql.Writable<Types, sql.Everyone> { Types.rows() }
+
+pub type Phases {}
+Phases is tables.Shared { name = "phase" }
+
+pub Phases is row_ids.Table {
+  Key = Int
+  fn column() -> row_ids.Column { Phases.whole().ids_in("id") }
+}
+
+pub fn phases(_: Member) -> sql.Rows<Phases> { Phases.rows().read_only() }
+pub fn phases_to_change(_: Director) -> sql.Writable<Phases, sql.Everyone> { Phases.rows() }
+
+pub type Pits {}
+Pits is tables.Shared { name = "pit" }
+
+pub Pits is row_ids.Table {
+  Key = Int
+  fn column() -> row_ids.Column { Pits.whole().ids_in("id") }
+}
+
+pub fn pits(_: Member) -> sql.Rows<Pits> { Pits.rows().read_only() }
+pub fn pits_to_change(_: Cataloger) -> sql.Writable<Pits, sql.Everyone> { Pits.rows() }

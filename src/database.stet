@@ -33,5 +33,24 @@ pub Migrations is db.Schema {
           token_hash bytea unique)
         """,
     ),
+    db.step(
+      "create_phase",
+      """
+        create table phase (
+          id bigserial primary key,
+          name text not null,
+          first_year integer not null,
+          last_year integer not null,
+          check (first_year <= last_year));
+        create unique index phase_name on phase (lower(name))
+        """,
+    ),
+    db.step(
+      "create_pit",
+      """
+        create table pit (id bigserial primary key, name text not null);
+        create unique index pit_name on pit (lower(name))
+        """,
+    ),
   ]
 }

@@ -38,3 +38,12 @@ pub fn add_type(name: Str, first: Int, last: Int) -> Int {
   body = json.object().put("name", name).put("first_year", first).put("last_year", last)
   created_id(director().post("/types", body.finish()))
 }
+
+pub fn add_phase(name: Str, first: Int, last: Int) -> Int {
+  body = json.object().put("name", name).put("first_year", first).put("last_year", last)
+  created_id(director().post("/phases", body.finish()))
+}
+
+pub fn add_pit(name: Str) -> Int {
+  created_id(director().post("/pits", json.object().put("name", name).finish()))
+}

@@ -12,11 +12,15 @@ import server/http
 import ./access { Role }
 import ./accounts
 import ./database
+import ./phases
+import ./pits
 import ./pottery_types
 
 fn add_routes(edit router: http.Router<Text>) {
   pottery_types.add_routes(edit router)
   accounts.add_routes(edit router)
+  phases.add_routes(edit router)
+  pits.add_routes(edit router)
   router.health("/healthz", () => true)
 }
 
