@@ -97,3 +97,15 @@ pub Pits is row_ids.Table {
 
 pub fn pits(_: Member) -> sql.Rows<Pits> { Pits.rows().read_only() }
 pub fn pits_to_change(_: Cataloger) -> sql.Writable<Pits, sql.Everyone> { Pits.rows() }
+
+pub type Layers {}
+Layers is tables.Shared { name = "layer" }
+
+pub Layers is row_ids.Table {
+  Key = Int
+  fn column() -> row_ids.Column { Layers.whole().ids_in("id") }
+}
+
+pub fn layers(_: Member) -> sql.Rows<Layers> { Layers.rows().read_only() }
+pub fn layers_to_change(_: Cataloger) -> sql.Writable<Layers, sql.Everyone> { Layers.rows() }
+pub fn layers_to_group(_: Director) -> sql.Writable<Layers, sql.Everyone> { Layers.rows() }

@@ -52,5 +52,18 @@ pub Migrations is db.Schema {
         create unique index pit_name on pit (lower(name))
         """,
     ),
+    db.step(
+      "create_layer",
+      """
+        create table layer (
+          id bigserial primary key,
+          name text not null,
+          pit_id bigint constraint layer_pit references pit,
+          phase_id bigint constraint layer_phase references phase);
+        create unique index layer_name on layer (lower(name));
+        create index layer_by_pit on layer (pit_id, id);
+        create index layer_by_phase on layer (phase_id, id)
+        """,
+    ),
   ]
 }

@@ -47,3 +47,15 @@ pub fn add_phase(name: Str, first: Int, last: Int) -> Int {
 pub fn add_pit(name: Str) -> Int {
   created_id(director().post("/pits", json.object().put("name", name).finish()))
 }
+
+pub fn assign_phase(layer_id: Int, phase_id: Int?) {
+  body = json.object().put("phase_id", phase_id).finish()
+  expect director().put("/layers/{layer_id}/phase", body).status() == 200
+}
+
+pub fn add_layer(name: Str, phase_id: Int? = none, pit_id: Int? = none) -> Int {
+  body = json.object().put("name", name).put("pit_id", pit_id)
+  id = created_id(director().post("/layers", body.finish()))
+  if phase_id is not none { assign_phase(id, phase_id) }
+  id
+}

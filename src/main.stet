@@ -11,7 +11,9 @@ import server/db { Db }
 import server/http
 import ./access { Role }
 import ./accounts
+import ./conflicts
 import ./database
+import ./layers
 import ./phases
 import ./pits
 import ./pottery_types
@@ -21,6 +23,7 @@ fn add_routes(edit router: http.Router<Text>) {
   accounts.add_routes(edit router)
   phases.add_routes(edit router)
   pits.add_routes(edit router)
+  layers.add_routes(edit router)
   router.health("/healthz", () => true)
 }
 
@@ -53,7 +56,7 @@ pub fn main() {
         port,
         http_config,
         request => access.sign_in(request, admin_token),
-        http.json_errors,
+        conflicts.respond,
         add_routes,
       )
     }

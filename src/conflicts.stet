@@ -1,0 +1,20 @@
+// The database's keys refuse a write that would spoil the records. This says why, in the dig's
+// words.
+import error
+import server/http
+
+pub fn respond(request: http.Request, failure: error.Error) -> http.Response {
+  reason = explain(failure.cause) else return http.json_errors(request, failure)
+  http.json_errors(request, error.conflict(reason))
+}
+
+// Handlers check the ids that they're sent, so a foreign key only refuses a change to a row that's
+// in use. The names are those of the constraints in database.stet.
+fn explain(cause: error.Cause) -> error.Sentence? {
+  match cause {
+    :duplicate(index) if index.ends_with("_name") => "That name is taken."
+    :foreign_key("layer_pit") => "That pit still has layers."
+    :foreign_key("layer_phase") => "That phase still has layers."
+    else => none
+  }
+}

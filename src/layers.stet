@@ -1,0 +1,81 @@
+// Catalogers record the layers, and the director groups them into phases.
+import error
+import json { Json }
+import sql { Row }
+import server/db { Page, Tx }
+import server/http { Created }
+import server/row
+import server/row_ids { Id }
+import server/verbs { Verbs }
+import ./access { Cataloger, Director, Layers, Member }
+import ./names { Name }
+import ./paging { Paging }
+
+pub fn add_routes(edit router: http.Router<Text>) {
+  router.read("GET /layers", list_layers)
+  router.change("POST /layers", add_layer)
+  router.change("PATCH /layers/:id", change_layer)
+  router.change("DELETE /layers/:id", delete_layer)
+  router.change("PUT /layers/:id/phase", assign_phase)
+}
+
+// What a cataloger may set, which leaves out the phase.
+data Details is Json, Row { name: Name, pit_id: Int? }
+
+data Layer is Row { id: Id<Layers>, name: Name, pit_id: Int?, phase_id: Int? }
+Layer is Json { writes_null = true }
+
+data Filter is http.Query { pit_id: Int?, phase_id: Int? }
+
+fn list_layers(member: Member, filter: Filter, paging: Paging) -> Page<Layer> {
+  var layers = access.layers(member)
+  if filter.pit_id is some(pit_id) { layers = layers.where("pit_id = {pit_id}") }
+  if filter.phase_id is some(phase_id) { layers = layers.where("phase_id = {phase_id}") }
+  db.page<Layer>(layers, "id", paging.page())
+}
+
+fn add_layer(cataloger: Cataloger, edit tx: Tx, new: Details) -> Created<Layer> {
+  check_pit(cataloger.caller, edit tx, new.pit_id)
+  Created(row.required(tx.execute_one<Layer>("""
+    insert into {access.layers_to_change(cataloger)} (name, pit_id)
+    values ({new.name}, {new.pit_id}) returning *
+    """)))
+}
+
+fn change_layer(cataloger: Cataloger, edit tx: Tx, id: Int, patch: http.Patch<Details>) -> Layer {
+  layers = access.layers_to_change(cataloger)
+  new = patch.applied_to(error.found(tx.one<Details>("select * from {layers} where id = {id}")))
+  check_pit(cataloger.caller, edit tx, new.pit_id)
+  row.required(
+    tx.execute_one<Layer>(
+      "update {layers} set name = {new.name}, pit_id = {new.pit_id} where id = {id} returning *"
+    )
+  )
+}
+
+fn check_pit(member: Member, edit tx: Tx, pit_id: Int?) {
+  id = pit_id else return
+  found = tx.one<Int>("select id from {access.pits(member)} where id = {id}")
+  _ = error.check_field("pit_id", found, "isn't a pit")
+}
+
+fn delete_layer(cataloger: Cataloger, edit tx: Tx, id: Int) {
+  tx.must_change("delete from {access.layers_to_change(cataloger)} where id = {id}")
+}
+
+// A null takes the layer out of its phase. The field has to be sent, so that `{}` doesn't do that.
+data Assignment is Json { phase_id: Int?? }
+
+fn assign_phase(director: Director, edit tx: Tx, id: Int, assignment: Assignment) -> Layer {
+  phase_id = error.check_field("phase_id", assignment.phase_id, "is needed")
+  if phase_id is some(wanted) {
+    found = tx.one<Int>("select id from {access.phases_to_change(director)} where id = {wanted}")
+    _ = error.check_field("phase_id", found, "isn't a phase")
+  }
+
+  error.found(
+    tx.execute_one<Layer>(
+      "update {access.layers_to_group(director)} set phase_id = {phase_id} where id = {id} returning *"
+    )
+  )
+}

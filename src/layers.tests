@@ -1,0 +1,43 @@
+import keys
+import server/scenarios
+import ./dig { add_member, director, server_keys, with_server }
+
+with scenarios
+with Keys, keys.KeyChecks = server_keys()
+
+test "a cataloger records a layer, and only the director gives it a phase" {
+  with_server(() => {
+    cal = add_member("cal", "cataloger")
+    _ = (dig.add_pit("Well"), dig.add_phase("Tenancy", 1720, 1760), dig.add_layer("Plow zone"))
+    expect cal.post("/layers", `{"name":"12A","phase_id":1}`).status() == 400
+    id = dig.created_id(cal.post("/layers", `{"name":"12A","pit_id":1}`))
+    expect cal.patch("/layers/{id}", `{"phase_id":1}`).status() == 400
+    expect cal.put("/layers/{id}/phase", `{"phase_id":1}`).status() == 403
+    expect director().put("/layers/{id}/phase", `{"phase_id":1}`).status() == 200
+    expect cal.patch("/layers/{id}", `{"name":"12B"}`).status() == 200
+
+    listed = `[{"id":2,"name":"12B","pit_id":1,"phase_id":1}]`
+    expect cal.get("/layers?{each("pit_id", "phase_id")}=1").json_at("items") == listed
+    expect cal.get("/layers").int_at("items.size") == 2
+  })
+}
+
+test "a layer's pit and phase have to exist, and stay until it leaves them" {
+  with_server(() => {
+    id = dig.add_layer("12A", dig.add_phase("Tenancy", 1720, 1760), dig.add_pit("Well"))
+    expect director().post("/layers", `{"name":"12a"}`).text_at("error") == "That name is taken."
+    expect director().post("/layers", `{"name":"13","pit_id":9}`).text_at("field") == "pit_id"
+    expect director().patch("/layers/{id}", `{"pit_id":9}`).text_at("field") == "pit_id"
+    for body in [`{"phase_id":9}`, `{}`] {
+      expect director().put("/layers/{id}/phase", body).text_at("field") == "phase_id"
+    }
+
+    expect director().delete("/pits/1").text_at("error") == "That pit still has layers."
+    expect director().delete("/phases/1").text_at("error") == "That phase still has layers."
+
+    dig.assign_phase(id, none)
+    expect director().delete("/phases/1").status() == 204
+    expect director().delete("/layers/{id}").status() == 204
+    expect director().delete("/pits/1").status() == 204
+  })
+}
