@@ -109,3 +109,14 @@ pub Layers is row_ids.Table {
 pub fn layers(_: Member) -> sql.Rows<Layers> { Layers.rows().read_only() }
 pub fn layers_to_change(_: Cataloger) -> sql.Writable<Layers, sql.Everyone> { Layers.rows() }
 pub fn layers_to_group(_: Director) -> sql.Writable<Layers, sql.Everyone> { Layers.rows() }
+
+pub type Finds {}
+Finds is tables.Shared { name = "find" }
+
+pub Finds is row_ids.Table {
+  Key = Int
+  fn column() -> row_ids.Column { Finds.whole().ids_in("id") }
+}
+
+pub fn finds(_: Member) -> sql.Rows<Finds> { Finds.rows().read_only() }
+pub fn finds_to_change(_: Cataloger) -> sql.Writable<Finds, sql.Everyone> { Finds.rows() }

@@ -15,6 +15,8 @@ fn explain(cause: error.Cause) -> error.Sentence? {
     :duplicate(index) if index.ends_with("_name") => "That name is taken."
     :foreign_key("layer_pit") => "That pit still has layers."
     :foreign_key("layer_phase") => "That phase still has layers."
+    :foreign_key("find_layer") => "That layer still has finds."
+    :foreign_key("find_type") => "That type still has finds."
     else => none
   }
 }

@@ -65,5 +65,18 @@ pub Migrations is db.Schema {
         create index layer_by_phase on layer (phase_id, id)
         """,
     ),
+    db.step(
+      "create_find",
+      """
+        create table find (
+          id bigserial primary key,
+          layer_id bigint not null constraint find_layer references layer,
+          type_id bigint not null constraint find_type references pottery_type,
+          fragments integer not null check (fragments > 0),
+          intrusive boolean not null);
+        create index find_by_layer on find (layer_id, id);
+        create index find_by_type on find (type_id, id)
+        """,
+    ),
   ]
 }

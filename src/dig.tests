@@ -59,3 +59,16 @@ pub fn add_layer(name: Str, phase_id: Int? = none, pit_id: Int? = none) -> Int {
   if phase_id is not none { assign_phase(id, phase_id) }
   id
 }
+
+pub fn find_body(layer_id: Int, type_id: Int, fragments: Int, intrusive: Bool = false) -> Text {
+  json.object()
+    .put("layer_id", layer_id)
+    .put("type_id", type_id)
+    .put("fragments", fragments)
+    .put("intrusive", intrusive)
+    .finish()
+}
+
+pub fn add_find(layer_id: Int, type_id: Int, fragments: Int, intrusive: Bool = false) -> Int {
+  created_id(director().post("/finds", find_body(layer_id, type_id, fragments, intrusive)))
+}

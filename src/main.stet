@@ -13,6 +13,7 @@ import ./access { Role }
 import ./accounts
 import ./conflicts
 import ./database
+import ./finds
 import ./layers
 import ./phases
 import ./pits
@@ -24,6 +25,7 @@ fn add_routes(edit router: http.Router<Text>) {
   phases.add_routes(edit router)
   pits.add_routes(edit router)
   layers.add_routes(edit router)
+  finds.add_routes(edit router)
   router.health("/healthz", () => true)
 }
 

@@ -1,0 +1,77 @@
+// A find is one count of fragments: so many of one type, from one layer. A layer may have several
+// of a type, as when it was dug in several bags or only some of the fragments are intrusive.
+import error
+import json { Json }
+import sql { Row }
+import server/db { Page, Tx }
+import server/http { Created }
+import server/row
+import server/row_ids { Id }
+import server/verbs { Verbs }
+import ./access { Cataloger, Finds, Member }
+import ./paging { Paging }
+
+pub fn add_routes(edit router: http.Router<Text>) {
+  router.read("GET /finds", list_finds)
+  router.change("POST /finds", add_find)
+  router.change("PATCH /finds/:id", change_find)
+  router.change("DELETE /finds/:id", delete_find)
+}
+
+// A count of none would still date its layer, so it's refused.
+pub type Fragments = Int where 1 <= it <= 1_000_000
+
+data Details is Json, Row {
+  layer_id: Int,
+  type_id: Int,
+  fragments: Fragments,
+  intrusive: Bool = false,
+}
+
+data Find is Json, Row {
+  id: Id<Finds>,
+  layer_id: Int,
+  type_id: Int,
+  fragments: Int,
+  intrusive: Bool,
+}
+
+data Filter is http.Query { layer_id: Int?, type_id: Int? }
+
+fn list_finds(member: Member, filter: Filter, paging: Paging) -> Page<Find> {
+  var finds = access.finds(member)
+  if filter.layer_id is some(layer_id) { finds = finds.where("layer_id = {layer_id}") }
+  if filter.type_id is some(type_id) { finds = finds.where("type_id = {type_id}") }
+  db.page<Find>(finds, "id", paging.page())
+}
+
+fn add_find(cataloger: Cataloger, edit tx: Tx, new: Details) -> Created<Find> {
+  check_references(cataloger.caller, edit tx, new)
+  Created(row.required(tx.execute_one<Find>("""
+    insert into {access.finds_to_change(cataloger)} (layer_id, type_id, fragments, intrusive)
+    values ({new.layer_id}, {new.type_id}, {new.fragments}, {new.intrusive}) returning *
+    """)))
+}
+
+fn change_find(cataloger: Cataloger, edit tx: Tx, id: Int, patch: http.Patch<Details>) -> Find {
+  finds = access.finds_to_change(cataloger)
+  new = patch.applied_to(error.found(tx.one<Details>("select * from {finds} where id = {id}")))
+  check_references(cataloger.caller, edit tx, new)
+  row.required(tx.execute_one<Find>("""
+    update {finds}
+    set layer_id = {new.layer_id}, type_id = {new.type_id},
+      fragments = {new.fragments}, intrusive = {new.intrusive}
+    where id = {id} returning *
+    """))
+}
+
+fn check_references(member: Member, edit tx: Tx, find: Details) {
+  layer = tx.one<Int>("select id from {access.layers(member)} where id = {find.layer_id}")
+  _ = error.check_field("layer_id", layer, "isn't a layer")
+  pottery_type = tx.one<Int>("select id from {access.types(member)} where id = {find.type_id}")
+  _ = error.check_field("type_id", pottery_type, "isn't a type")
+}
+
+fn delete_find(cataloger: Cataloger, edit tx: Tx, id: Int) {
+  tx.must_change("delete from {access.finds_to_change(cataloger)} where id = {id}")
+}
