@@ -3,6 +3,9 @@
 // Years before the common era are negative. The range takes in the oldest known pottery.
 pub type Year = Int where -20_000 <= it <= 9999
 
+// Both ends are included.
+pub data Years { first: Year, last: Year } where first <= last
+
 // Whether these are a first and a last year in order, or else are both left out.
 pub fn are_in_order(first: Year?, last: Year?) -> Bool {
   match (first, last) {

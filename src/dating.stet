@@ -1,0 +1,120 @@
+// How counts of pottery become dates.
+import ./years { Year, Years }
+
+pub type Count = Size where it >= 1
+
+// Some fragments or vessels of one type, and the years in which that was made, if they're known.
+pub data Tally { type_id: Int, years: Years?, count: Count, intrusive: Bool = false }
+
+// A year, to the nearest tenth.
+pub type MeanDate = Decimal(1)
+
+pub data Summary {
+  total: Int,
+  dated: Int,  // how many of those the mean date rests on
+  mean_date: MeanDate?,
+}
+
+// The earliest that a deposit with these finds could have been laid down, its terminus post quem.
+pub fn earliest_date(finds: [Tally]) -> Year? {
+  // No find that belongs there was first made after it, and one was first made in that year.
+  claim every find in finds {
+    if not find.intrusive and find.years is some(made) {
+      result is some(year) and made.first <= year
+    }
+  }
+
+  claim if result is some(year) {
+    any find in finds {
+      not find.intrusive and find.years is some(made) and made.first == year
+    }
+  }
+
+  var latest: Year? = none
+  for find in finds {
+    if find.intrusive { continue }
+    made = find.years else continue
+    latest = max(made.first, latest else made.first)
+  }
+
+  latest
+}
+
+spec fn dated_count(tallies: [Tally]) -> Int {
+  tallies.sum(tally => if tally.years is none { 0 } else { tally.count })
+}
+
+// The sum of each type's middle year times its count. A middle year may end in .5, so it's in
+// tenths.
+spec fn weighted_tenths(tallies: [Tally]) -> Int {
+  tallies.sum(tally => if tally.years is some(made) {
+    tally.count * 5 * (made.first + made.last)
+  } else {
+    0
+  })
+}
+
+pub fn summarize(tallies: [Tally]) -> Summary {
+  claim result.total == tallies.sum(tally => tally.count)
+  claim result.dated == dated_count(tallies)
+  claim (result.mean_date is none) == tallies.all(tally => tally.years is none)
+
+  // It's the nearest tenth to the exact mean, and the later one in a tie.
+  claim if result.mean_date is some(mean) {
+    (2 * mean.units - 1) * result.dated
+      <= 2 * weighted_tenths(tallies)
+      < (2 * mean.units + 1) * result.dated
+  }
+
+  var total = 0, dated = 0, tenths = i128(0)
+  for tally in tallies {
+    total += tally.count
+    made = tally.years else continue
+    dated += tally.count
+    tenths += i128(tally.count) * 5 * (made.first + made.last)
+  }
+
+  if dated == 0 { return Summary { total, dated, mean_date: none } }
+  rounded = (2 * tenths + dated).floor_div(2 * i128(dated))
+  Summary { total, dated, mean_date: MeanDate.units(Int(rounded)) }
+}
+
+// The harms that the rules above have to prevent.
+
+pub proof fn an_undated_type_moves_no_date(before: [Tally], undated: Tally, after: [Tally]) {
+  require undated.years is none, before.size + after.size < 1 << 48
+  claim earliest_date(before + [undated] + after) == earliest_date(before + after)
+  claim summarize(before + [undated] + after).mean_date == summarize(before + after).mean_date
+}
+
+pub proof fn an_intrusion_leaves_the_earliest_date(
+  before: [Tally],
+  intrusion: Tally,
+  after: [Tally],
+) {
+  require intrusion.intrusive, before.size + after.size < 1 << 48
+  claim earliest_date(before + [intrusion] + after) == earliest_date(before + after)
+}
+
+pub proof fn the_mean_is_within_the_years_of_manufacture(tallies: [Tally], span: Years) {
+  require every tally in tallies {
+    if tally.years is some(made) { span.first <= made.first and made.last <= span.last }
+  }
+
+  claim if summarize(tallies).mean_date is some(mean) {
+    10 * span.first <= mean.units <= 10 * span.last
+  }
+
+  weights_are_within(tallies, span)
+}
+
+proof fn weights_are_within(tallies: [Tally], span: Years) {
+  require every tally in tallies {
+    if tally.years is some(made) { span.first <= made.first and made.last <= span.last }
+  }
+
+  claim 10 * span.first * dated_count(tallies) <= weighted_tenths(tallies)
+  claim weighted_tenths(tallies) <= 10 * span.last * dated_count(tallies)
+
+  if not tallies.is_empty() { weights_are_within(tallies[..tallies.size - 1], span) }
+}

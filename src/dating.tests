@@ -1,0 +1,30 @@
+fn made(first: Year, last: Year, count: Count, intrusive: Bool = false) -> Tally {
+  Tally { type_id: 1, years: Years { first, last }, count, intrusive }
+}
+
+fn undated(count: Count) -> Tally { Tally { type_id: 2, years: none, count } }
+
+test earliest_date {
+  []                                 => none
+  [undated(9)]                       => none
+  [made(1830, 1900, 1, true)]        => none
+  [made(1762, 1820, 1), made(1600, 1802, 90)] => 1762
+  [made(1762, 1820, 1), made(1830, 1900, 9, true)] => 1762
+  [made(-1200, -500, 1), undated(9)] => -1200
+}
+
+fn mean_of(tallies: [Tally]) -> MeanDate? { summarize(tallies).mean_date }
+
+test mean_of {
+  []                                         => none
+  [undated(9)]                               => none
+  [made(1775, 1830, 4)]                      => 1802.5
+  [made(1762, 1820, 30), made(1600, 1802, 10)] => 1768.5
+  [made(1700, 1700, 2), made(1701, 1701, 1)] => 1700.3
+  [made(1700, 1700, 1), made(1700, 1701, 1)] => 1700.3  // a tie, at 1700.25
+  [made(-501, -500, 1), made(-500, -500, 1)] => -500.2
+  [made(1700, 1700, 1), made(1900, 1900, 1, true)] => 1800.0
+}
+
+expect summarize([made(1762, 1820, 3), undated(500)])
+  == Summary { total: 503, dated: 3, mean_date: 1791.0 }
