@@ -1,4 +1,5 @@
 // How counts of pottery become dates.
+import json { Json }
 import ./years { Year, Years }
 
 pub type Count = Size where it >= 1
@@ -14,6 +15,8 @@ pub data Summary {
   dated: Int,  // how many of those the mean date rests on
   mean_date: MeanDate?,
 }
+
+pub Summary is Json { writes_null = true }
 
 // The earliest that a deposit with these finds could have been laid down, its terminus post quem.
 pub fn earliest_date(finds: [Tally]) -> Year? {

@@ -72,3 +72,23 @@ pub fn find_body(layer_id: Int, type_id: Int, fragments: Int, intrusive: Bool = 
 pub fn add_find(layer_id: Int, type_id: Int, fragments: Int, intrusive: Bool = false) -> Int {
   created_id(director().post("/finds", find_body(layer_id, type_id, fragments, intrusive)))
 }
+
+// A small dig, whose ids count from 1 in this order.
+// - Types: Delft 1600-1802, Creamware 1762-1820, Whiteware 1820-1900 and undated Colonoware.
+// - Layers: 12A and 12B fill the Well, and with 13 make up Tenancy. The Plow zone is in neither.
+pub fn add_farmstead() {
+  (delft, creamware) = (add_type("Delft", 1600, 1802), add_type("Creamware", 1762, 1820))
+  whiteware = add_type("Whiteware", 1820, 1900)
+  colonoware = created_id(director().post("/types", `{"name":"Colonoware"}`))
+  (tenancy, well) = (add_phase("Tenancy", 1740, 1780), add_pit("Well"))
+  (upper, lower) = (add_layer("12A", tenancy, well), add_layer("12B", tenancy, well))
+  (yard, plow_zone) = (add_layer("13", tenancy), add_layer("Plow zone"))
+
+  _ = add_find(upper, creamware, 6)
+  _ = add_find(upper, whiteware, 1, intrusive: true)
+  _ = add_find(lower, creamware, 2)
+  _ = add_find(lower, delft, 8)
+  _ = add_find(yard, delft, 3)
+  _ = add_find(yard, colonoware, 20)
+  _ = add_find(plow_zone, whiteware, 5)
+}

@@ -13,6 +13,7 @@ import ./access { Role }
 import ./accounts
 import ./conflicts
 import ./database
+import ./dates
 import ./finds
 import ./layers
 import ./phases
@@ -26,6 +27,7 @@ fn add_routes(edit router: http.Router<Text>) {
   pits.add_routes(edit router)
   layers.add_routes(edit router)
   finds.add_routes(edit router)
+  dates.add_routes(edit router)
   router.health("/healthz", () => true)
 }
 

@@ -1,0 +1,55 @@
+// The dates of layers, pits and phases. None is stored, so a correction shows in all of them at
+// once.
+import error
+import json { Json }
+import sql { Row }
+import server/db { Page, Tx }
+import server/http
+import server/verbs { Verbs }
+import ./access { Member }
+import ./assemblages { Kind }
+import ./dating { Summary }
+import ./paging { Paging }
+import ./years { Year }
+
+pub fn add_routes(edit router: http.Router<Text>) {
+  router.query("GET /dates/:kind", list_dates)
+  router.query("GET /dates/:kind/:id", show_dates)
+}
+
+data Deposit is Row { id: Int, name: Text }
+
+data Dates { id: Int, name: Text, earliest_date: Year?, fragments: Summary }
+Dates is Json { writes_null = true }
+
+fn list_dates(member: Member, edit tx: Tx, kind: Kind, paging: Paging) -> Page<Dates> {
+  page = tx.page<Deposit>(deposits_of(member, kind), "id", paging.page())
+  Page { items: date_each(member, edit tx, kind, page.items), next: page.next }
+}
+
+fn show_dates(member: Member, edit tx: Tx, kind: Kind, id: Int) -> Dates {
+  deposit = error.found(tx.find<Deposit>(deposits_of(member, kind), id))
+  date_each(member, edit tx, kind, [deposit])[0]
+}
+
+fn deposits_of(member: Member, kind: Kind) -> sql.Rows<Deposit> {
+  match kind {
+    :layers => "select id, name from {access.layers(member)}"
+    :pits => "select id, name from {access.pits(member)}"
+    :phases => "select id, name from {access.phases(member)}"
+  }
+}
+
+fn date_each(member: Member, edit tx: Tx, kind: Kind, deposits: [Deposit]) -> List<Dates> {
+  layers = assemblages.layers_in(member, kind, deposits.map(deposit => deposit.id))
+  all_finds = assemblages.read_finds(member, edit tx, kind, layers)
+  deposits.map(deposit => {
+    finds = all_finds.get(deposit.id) else []
+    Dates {
+      id: deposit.id,
+      name: deposit.name,
+      earliest_date: dating.earliest_date(finds),
+      fragments: dating.summarize(finds),
+    }
+  })
+}

@@ -1,0 +1,62 @@
+import keys
+import server/scenarios
+import ./dig { add_member, director, server_keys, with_server }
+
+with scenarios
+with Keys, keys.KeyChecks = server_keys()
+
+test "a layer, a pit and a phase are each dated by all of their finds" {
+  with_server(() => {
+    dig.add_farmstead()
+    rae = add_member("rae", "researcher")
+    for (path, earliest, fragments) in [
+      ("layers/1", 1762, `{"total":7,"dated":7,"mean_date":1800.9}`),
+      ("layers/3", 1600, `{"total":23,"dated":3,"mean_date":1701.0}`),
+      ("pits/1", 1762, `{"total":17,"dated":17,"mean_date":1752.7}`),
+      ("phases/1", 1762, `{"total":40,"dated":20,"mean_date":1745.0}`),
+    ] {
+      dates = rae.get("/dates/{path}")
+      expect dates.int_at("earliest_date") == earliest and dates.json_at("fragments") == fragments
+    }
+
+    for path in ["layers/9", "pits/2", "phases/2", "trenches/1"] {
+      expect rae.get("/dates/{path}").status() == 404
+    }
+  })
+}
+
+test "a deposit with nothing datable has no dates" {
+  with_server(() => {
+    dig.add_farmstead()
+    empty = director().get("/dates/pits/{dig.add_pit("Posthole")}")
+    expect empty.json_at("earliest_date") == "null"
+    expect empty.json_at("fragments") == `{"total":0,"dated":0,"mean_date":null}`
+
+    expect director().delete("/finds/5").status() == 204
+    undated = director().get("/dates/layers/3")
+    expect undated.json_at("earliest_date") == "null"
+    expect undated.json_at("fragments") == `{"total":20,"dated":0,"mean_date":null}`
+  })
+}
+
+test "a correction shows in the dates at once" {
+  with_server(() => {
+    dig.add_farmstead()
+    expect director().patch("/finds/2", `{"intrusive":false}`).status() == 200
+    expect director().get("/dates/phases/1").int_at("earliest_date") == 1820
+    expect director().patch("/types/3", `{"first_year":1830}`).status() == 200
+    expect director().get("/dates/phases/1").int_at("earliest_date") == 1830
+    dig.assign_phase(1, none)
+    expect director().get("/dates/phases/1").int_at("earliest_date") == 1762
+  })
+}
+
+test "dates are listed a page at a time" {
+  with_server(() => {
+    dig.add_farmstead()
+    first = director().get("/dates/layers?limit=3")
+    expect first.json_at("items.2") == director().get("/dates/layers/3").body
+    rest = director().get("/dates/layers?after={first.text_at("next")}")
+    expect rest.json_at("items") == "[{director().get("/dates/layers/4").body}]"
+  })
+}
