@@ -120,3 +120,20 @@ pub Finds is row_ids.Table {
 
 pub fn finds(_: Member) -> sql.Rows<Finds> { Finds.rows().read_only() }
 pub fn finds_to_change(_: Cataloger) -> sql.Writable<Finds, sql.Everyone> { Finds.rows() }
+
+pub type Vessels {}
+Vessels is tables.Shared { name = "vessel" }
+
+pub Vessels is row_ids.Table {
+  Key = Int
+  fn column() -> row_ids.Column { Vessels.whole().ids_in("id") }
+}
+
+pub fn vessels(_: Member) -> sql.Rows<Vessels> { Vessels.rows().read_only() }
+pub fn vessels_to_change(_: Cataloger) -> sql.Writable<Vessels, sql.Everyone> { Vessels.rows() }
+
+pub type Pieces {}
+Pieces is tables.Shared { name = "piece" }
+
+pub fn pieces(_: Member) -> sql.Rows<Pieces> { Pieces.rows().read_only() }
+pub fn pieces_to_change(_: Cataloger) -> sql.Writable<Pieces, sql.Everyone> { Pieces.rows() }

@@ -17,6 +17,7 @@ fn explain(cause: error.Cause) -> error.Sentence? {
     :foreign_key("layer_phase") => "That phase still has layers."
     :foreign_key("find_layer") => "That layer still has finds."
     :foreign_key("find_type") => "That type still has finds."
+    :foreign_key("piece_find") => "That find is part of a vessel."
     else => none
   }
 }

@@ -1,5 +1,6 @@
 // The tables, with the constraints that hold whichever route writes to them.
 import server/db
+import server/db_rules
 import server/idempotency_sql
 
 pub type Migrations {}
@@ -77,6 +78,34 @@ pub Migrations is db.Schema {
         create index find_by_layer on find (layer_id, id);
         create index find_by_type on find (type_id, id)
         """,
+    ),
+    // A piece repeats the type, so that its two foreign keys hold a vessel and its finds to one.
+    db.step(
+      "create_vessel",
+      """
+        create table vessel (
+          id bigserial primary key,
+          name text not null,
+          type_id bigint not null,
+          unique (id, type_id));
+        create unique index vessel_name on vessel (lower(name));
+        alter table find add unique (id, type_id);
+        create table piece (
+          vessel_id bigint not null,
+          find_id bigint not null,
+          type_id bigint not null,
+          fragments integer not null check (fragments > 0),
+          primary key (vessel_id, find_id),
+          foreign key (vessel_id, type_id) references vessel (id, type_id) on delete cascade,
+          constraint piece_find foreign key (find_id, type_id) references find (id, type_id));
+        create index piece_by_find on piece (find_id)
+        """,
+    ),
+    db_rules.always(
+      "find_covers_its_pieces",
+      "find",
+      "fragments >= (select coalesce(sum(fragments), 0) from piece where find_id = find.id)",
+      message: "Vessels would hold more of a find's fragments than were counted.",
     ),
   ]
 }

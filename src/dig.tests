@@ -73,6 +73,17 @@ pub fn add_find(layer_id: Int, type_id: Int, fragments: Int, intrusive: Bool = f
   created_id(director().post("/finds", find_body(layer_id, type_id, fragments, intrusive)))
 }
 
+// Each piece is a find's id and a number of its fragments.
+pub fn vessel_body(name: Str, pieces: [(Int, Int)]) -> Text {
+  items =
+    pieces.map(((id, count)) => json.object().put("find_id", id).put("fragments", count).finish())
+  "\{\"name\":{json.quote(name)},\"pieces\":[{items.join(",")}]}"
+}
+
+pub fn add_vessel(name: Str, pieces: [(Int, Int)]) -> Int {
+  created_id(director().post("/vessels", vessel_body(name, pieces)))
+}
+
 // A small dig, whose ids count from 1 in this order.
 // - Types: Delft 1600-1802, Creamware 1762-1820, Whiteware 1820-1900 and undated Colonoware.
 // - Layers: 12A and 12B fill the Well, and with 13 make up Tenancy. The Plow zone is in neither.

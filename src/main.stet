@@ -19,6 +19,7 @@ import ./layers
 import ./phases
 import ./pits
 import ./pottery_types
+import ./vessels
 
 fn add_routes(edit router: http.Router<Text>) {
   pottery_types.add_routes(edit router)
@@ -28,6 +29,7 @@ fn add_routes(edit router: http.Router<Text>) {
   layers.add_routes(edit router)
   finds.add_routes(edit router)
   dates.add_routes(edit router)
+  vessels.add_routes(edit router)
   router.health("/healthz", () => true)
 }
 

@@ -1,0 +1,116 @@
+// A vessel is rejoined from fragments that have already been counted, so recording one changes no
+// count of fragments. The database keeps it to one type, and to the fragments that its finds have.
+import error
+import json { Json }
+import sql { Row }
+import server/db { Page, Tx }
+import server/http { Created }
+import server/row
+import server/row_ids { Id }
+import server/verbs { Verbs }
+import ./access { Cataloger, Member, Vessels }
+import ./finds { Fragments }
+import ./names { Name }
+import ./paging { Paging }
+
+pub fn add_routes(edit router: http.Router<Text>) {
+  router.read("GET /vessels", list_vessels)
+  router.change("POST /vessels", add_vessel)
+  router.change("PUT /vessels/:id", replace_vessel)
+  router.change("DELETE /vessels/:id", delete_vessel)
+}
+
+// The part of a vessel that came from one find.
+data Piece is Json { find_id: Int, fragments: Fragments }
+
+type Pieces = List<Piece> where are_pieces(it), "must be 1 to 1,000 different finds"
+
+fn are_pieces(pieces: [Piece]) -> Bool {
+  1 <= pieces.size <= 1000 and Set.of(pieces.map(piece => piece.find_id)).size == pieces.size
+}
+
+data Details is Json { name: Name, pieces: Pieces }
+
+data Vessel is Json, Row {
+  id: Id<Vessels>,
+  name: Name,
+  type_id: Int,
+  pieces: json.AsText<List<Piece>>,
+}
+
+fn with_pieces(member: Member, vessels: sql.Rows<Vessels>) -> sql.Rows<Vessel> {
+  """
+    select id, name, type_id, coalesce((
+      select json_agg(json_build_object('find_id', find_id, 'fragments', fragments) order by find_id)
+      from {access.pieces(member)} where piece.vessel_id = vessel.id
+    ), '[]') as pieces
+    from {vessels}
+    """
+}
+
+data Filter is http.Query { type_id: Int?, find_id: Int? }
+
+fn list_vessels(member: Member, filter: Filter, paging: Paging) -> Page<Vessel> {
+  var vessels = access.vessels(member)
+  if filter.type_id is some(type_id) { vessels = vessels.where("type_id = {type_id}") }
+  if filter.find_id is some(find_id) {
+    vessels = vessels.where(
+      "id in (select piece.vessel_id from {access.pieces(member)} where piece.find_id = {find_id})"
+    )
+  }
+
+  db.page<Vessel>(with_pieces(member, vessels), "id", paging.page())
+}
+
+fn add_vessel(cataloger: Cataloger, edit tx: Tx, new: Details) -> Created<Vessel> {
+  type_id = type_of(cataloger.caller, edit tx, new.pieces)
+  id = row.required(tx.execute_one<Int>("""
+    insert into {access.vessels_to_change(cataloger)} (name, type_id)
+    values ({new.name}, {type_id}) returning id
+    """))
+  add_pieces(cataloger, edit tx, id, type_id, new.pieces)
+  Created(read_vessel(cataloger.caller, edit tx, id))
+}
+
+fn replace_vessel(cataloger: Cataloger, edit tx: Tx, id: Int, new: Details) -> Vessel {
+  type_id = type_of(cataloger.caller, edit tx, new.pieces)
+  tx.execute("delete from {access.pieces_to_change(cataloger)} where vessel_id = {id}")
+  tx.must_change("""
+    update {access.vessels_to_change(cataloger)} set name = {new.name}, type_id = {type_id}
+    where id = {id}
+    """)
+  add_pieces(cataloger, edit tx, id, type_id, new.pieces)
+  read_vessel(cataloger.caller, edit tx, id)
+}
+
+// A vessel is of the type that all of its finds are.
+fn type_of(member: Member, edit tx: Tx, pieces: Pieces) -> Int {
+  ids = pieces.map(piece => piece.find_id)
+  types = tx.all<Int>("select type_id from {access.finds(member)} where id = any({ids})")
+  if types.size != ids.size { fail bad_pieces("name a find that doesn't exist") }
+  if types.any(type_id => type_id != types[0]) { fail bad_pieces("must all be of one type") }
+  types[0]
+}
+
+fn bad_pieces(reason: error.Sentence) -> error.Error {
+  error.with_field(error.bad_request(reason), "pieces")
+}
+
+data PieceRow is Row { vessel_id: Int, type_id: Int, find_id: Int, fragments: Int }
+
+fn add_pieces(cataloger: Cataloger, edit tx: Tx, vessel_id: Int, type_id: Int, pieces: Pieces) {
+  rows = pieces.map(piece => {
+    PieceRow { vessel_id, type_id, find_id: piece.find_id, fragments: piece.fragments }
+  })
+
+  _ = tx.insert_all(access.pieces_to_change(cataloger), rows)
+}
+
+fn read_vessel(member: Member, edit tx: Tx, id: Int) -> Vessel {
+  row.required(tx.find<Vessel>(with_pieces(member, access.vessels(member)), id))
+}
+
+// Its fragments stay in their finds, and are free to be rejoined.
+fn delete_vessel(cataloger: Cataloger, edit tx: Tx, id: Int) {
+  tx.must_change("delete from {access.vessels_to_change(cataloger)} where id = {id}")
+}
