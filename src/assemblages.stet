@@ -3,7 +3,7 @@ import json { Json }
 import sql { Row }
 import server/db { Tx }
 import ./access { Layers, Member }
-import ./dating { Count, Tally }
+import ./dating { Count, Piece, Tally }
 import ./years { Year }
 
 // The kinds of deposit. Each is one or more layers.
@@ -60,4 +60,37 @@ pub fn read_finds(
   }
 
   finds
+}
+
+data PieceRow is Row {
+  deposit_id: Int?,
+  vessel_id: Int,
+  type_id: Int,
+  first_year: Year?,
+  last_year: Year?,
+}
+
+// Like `read_finds`, for the pieces of vessels.
+pub fn read_pieces(
+  member: Member,
+  edit tx: Tx,
+  kind: Kind,
+  layers: sql.Rows<Layers>,
+) -> Map<Int?, List<Piece>> {
+  rows = tx.all<PieceRow>("""
+    select {deposit_id(kind)} as deposit_id, vessel_id, piece.type_id, first_year, last_year
+    from {layers}
+    join {access.finds(member)} on find.layer_id = layer.id
+    join {access.pieces(member)} on piece.find_id = find.id
+    join {access.types(member)} on pottery_type.id = piece.type_id
+    """)
+
+  var pieces = Map<Int?, List<Piece>>()
+  for row in rows {
+    made = years.of(row.first_year, row.last_year)
+    piece = Piece { vessel_id: row.vessel_id, type_id: row.type_id, years: made }
+    pieces.get_or_insert(row.deposit_id, []).push(piece)
+  }
+
+  pieces
 }

@@ -19,7 +19,9 @@ pub fn add_routes(edit router: http.Router<Text>) {
 
 data Deposit is Row { id: Int, name: Text }
 
-data Dates { id: Int, name: Text, earliest_date: Year?, fragments: Summary }
+// The earliest date always comes from the fragments, since one that's in no vessel still dates its
+// layer.
+data Dates { id: Int, name: Text, earliest_date: Year?, fragments: Summary, vessels: Summary }
 Dates is Json { writes_null = true }
 
 fn list_dates(member: Member, edit tx: Tx, kind: Kind, paging: Paging) -> Page<Dates> {
@@ -43,13 +45,16 @@ fn deposits_of(member: Member, kind: Kind) -> sql.Rows<Deposit> {
 fn date_each(member: Member, edit tx: Tx, kind: Kind, deposits: [Deposit]) -> List<Dates> {
   layers = assemblages.layers_in(member, kind, deposits.map(deposit => deposit.id))
   all_finds = assemblages.read_finds(member, edit tx, kind, layers)
+  all_pieces = assemblages.read_pieces(member, edit tx, kind, layers)
   deposits.map(deposit => {
     finds = all_finds.get(deposit.id) else []
+    pieces = all_pieces.get(deposit.id) else []
     Dates {
       id: deposit.id,
       name: deposit.name,
       earliest_date: dating.earliest_date(finds),
       fragments: dating.summarize(finds),
+      vessels: dating.summarize(dating.tally_vessels(pieces)),
     }
   })
 }

@@ -60,3 +60,27 @@ test "dates are listed a page at a time" {
     expect rest.json_at("items") == "[{director().get("/dates/layers/4").body}]"
   })
 }
+
+test "a vessel counts once in each layer, and once in their pit and their phase" {
+  with_server(() => {
+    dig.add_farmstead()
+    before = director().get("/dates/phases/1")
+    _ = dig.add_vessel("Creamware plate", [(1, 4), (3, 2)])
+    _ = dig.add_vessel("Delft bowl", [(4, 8), (5, 1)])
+    _ = dig.add_vessel("Colonoware jar", [(6, 12)])
+    for (path, vessels) in [
+      ("layers/1", `{"total":1,"dated":1,"mean_date":1791.0}`),
+      ("layers/2", `{"total":2,"dated":2,"mean_date":1746.0}`),
+      ("layers/4", `{"total":0,"dated":0,"mean_date":null}`),
+      ("pits/1", `{"total":2,"dated":2,"mean_date":1746.0}`),
+      ("phases/1", `{"total":3,"dated":2,"mean_date":1746.0}`),
+    ] {
+      expect director().get("/dates/{path}").json_at("vessels") == vessels
+    }
+
+    after = director().get("/dates/phases/1")
+    for field in ["earliest_date", "fragments"] {
+      expect after.json_at(field) == before.json_at(field)
+    }
+  })
+}

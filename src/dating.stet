@@ -82,6 +82,34 @@ pub fn summarize(tallies: [Tally]) -> Summary {
   Summary { total, dated, mean_date: MeanDate.units(Int(rounded)) }
 }
 
+// The part of a vessel that came from one find.
+pub data Piece { vessel_id: Int, type_id: Int, years: Years? }
+
+// Counts each vessel once, however many of a deposit's layers its pieces came from.
+pub fn tally_vessels(pieces: [Piece]) -> List<Tally> {
+  claim result.size == one_of_each_vessel(pieces).size
+  claim every at, piece in one_of_each_vessel(pieces) {
+    result[at].count == 1
+      and result[at].type_id == piece.type_id
+      and result[at].years == piece.years
+  }
+
+  one_of_each_vessel(pieces)
+    .map(piece => Tally { type_id: piece.type_id, years: piece.years, count: 1 })
+}
+
+fn one_of_each_vessel(pieces: [Piece]) -> List<Piece> {
+  claim every piece in pieces { result.count(kept => kept.vessel_id == piece.vessel_id) == 1 }
+  claim every kept in result { pieces.has(kept) }
+
+  var seen = Set<Int>(), kept = List<Piece>()
+  for piece in pieces {
+    if seen.add(piece.vessel_id) { kept.push(piece) }
+  }
+
+  kept
+}
+
 // The harms that the rules above have to prevent.
 
 pub proof fn an_undated_type_moves_no_date(before: [Tally], undated: Tally, after: [Tally]) {

@@ -28,3 +28,10 @@ test mean_of {
 
 expect summarize([made(1762, 1820, 3), undated(500)])
   == Summary { total: 503, dated: 3, mean_date: 1791.0 }
+
+test "a vessel counts once, even if its pieces aren't next to each other" {
+  plate = Piece { vessel_id: 1, type_id: 1, years: Years { first: 1762, last: 1820 } }
+  jar = Piece { vessel_id: 2, type_id: 2, years: none }
+  expect tally_vessels([plate, jar, plate]) == [made(1762, 1820, 1), undated(1)]
+  expect tally_vessels([]).is_empty()
+}
