@@ -9,6 +9,7 @@ import server/verbs { Verbs }
 import ./access { Member }
 import ./assemblages { Kind }
 import ./dating { Summary }
+import ./flags { Flag }
 import ./paging { Paging }
 import ./years { Year }
 
@@ -21,7 +22,15 @@ data Deposit is Row { id: Int, name: Text }
 
 // The earliest date always comes from the fragments, since one that's in no vessel still dates its
 // layer.
-data Dates { id: Int, name: Text, earliest_date: Year?, fragments: Summary, vessels: Summary }
+data Dates {
+  id: Int,
+  name: Text,
+  earliest_date: Year?,
+  fragments: Summary,
+  vessels: Summary,
+  flags: List<Flag>,  // those of the deposit's layers
+}
+
 Dates is Json { writes_null = true }
 
 fn list_dates(member: Member, edit tx: Tx, kind: Kind, paging: Paging) -> Page<Dates> {
@@ -46,6 +55,7 @@ fn date_each(member: Member, edit tx: Tx, kind: Kind, deposits: [Deposit]) -> Li
   layers = assemblages.layers_in(member, kind, deposits.map(deposit => deposit.id))
   all_finds = assemblages.read_finds(member, edit tx, kind, layers)
   all_pieces = assemblages.read_pieces(member, edit tx, kind, layers)
+  all_flags = flags.among(member, edit tx, layers)
   deposits.map(deposit => {
     finds = all_finds.get(deposit.id) else []
     pieces = all_pieces.get(deposit.id) else []
@@ -55,6 +65,7 @@ fn date_each(member: Member, edit tx: Tx, kind: Kind, deposits: [Deposit]) -> Li
       earliest_date: dating.earliest_date(finds),
       fragments: dating.summarize(finds),
       vessels: dating.summarize(dating.tally_vessels(pieces)),
+      flags: all_flags.filter(flag => flag.deposit_id(kind) == deposit.id),
     }
   })
 }

@@ -15,6 +15,7 @@ import ./conflicts
 import ./database
 import ./dates
 import ./finds
+import ./flags
 import ./layers
 import ./phases
 import ./pits
@@ -30,6 +31,7 @@ fn add_routes(edit router: http.Router<Text>) {
   finds.add_routes(edit router)
   dates.add_routes(edit router)
   vessels.add_routes(edit router)
+  flags.add_routes(edit router)
   router.health("/healthz", () => true)
 }
 
