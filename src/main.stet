@@ -20,6 +20,7 @@ import ./layers
 import ./phases
 import ./pits
 import ./pottery_types
+import ./type_table
 import ./vessels
 
 fn add_routes(edit router: http.Router<Text>) {
@@ -32,6 +33,7 @@ fn add_routes(edit router: http.Router<Text>) {
   dates.add_routes(edit router)
   vessels.add_routes(edit router)
   flags.add_routes(edit router)
+  type_table.add_routes(edit router)
   router.health("/healthz", () => true)
 }
 

@@ -1,0 +1,59 @@
+import keys
+import server/scenarios { Reply }
+import ./dig { director, server_keys, with_server }
+
+with scenarios
+with Keys, keys.KeyChecks = server_keys()
+
+// Each row as a line of text: its name, its counts and its total.
+fn lines_of(table: Reply) -> List<Text> {
+  List.filled_by(table.int_at("rows.size"), at => {
+    row = "rows.{at}"
+    "{table.text_at("{row}.name")} {table.json_at("{row}.counts")} {table.int_at("{row}.total")}"
+  })
+}
+
+test "the table counts every fragment, in order of time" {
+  with_server(() => {
+    dig.add_farmstead()
+    _ = dig.add_type("Borderware", 1550, 1700)
+    dig.assign_phase(3, dig.add_phase("Settlement", 1680, 1740))
+    table = director().get("/tables/type-by-phase")
+    expect table.text_at("count") == "fragments" and table.int_at("total") == 45
+    expect lines_of(table) == [
+      "Borderware [0,0,0] 0",
+      "Delft [3,8,0] 11",
+      "Creamware [0,8,0] 8",
+      "Whiteware [0,1,5] 6",
+      "Colonoware [20,0,0] 20",
+    ]
+
+    expect table.json_at("columns.0")
+      == `{"phase_id":2,"name":"Settlement","total":23,"dated":3,"mean_date":1701.0}`
+    expect table.json_at("columns.2")
+      == `{"phase_id":null,"name":null,"total":5,"dated":5,"mean_date":1860.0}`
+  })
+}
+
+test "a vessel counts once in each of its phases, and once in the whole dig" {
+  with_server(() => {
+    dig.add_farmstead()
+    dig.assign_phase(3, dig.add_phase("Settlement", 1680, 1740))
+    _ = dig.add_vessel("Plate, in two layers of one phase", [(1, 4), (3, 2)])
+    _ = dig.add_vessel("Bowl, in two phases", [(4, 8), (5, 1)])
+    _ = dig.add_vessel("Undated jar", [(6, 12)])
+    _ = dig.add_vessel("Cup, in no phase", [(7, 2)])
+    table = director().get("/tables/type-by-phase?count=vessels")
+    expect lines_of(table)
+      == ["Delft [1,1,0] 1", "Creamware [0,1,0] 1", "Whiteware [0,0,1] 1", "Colonoware [1,0,0] 1"]
+    expect table.int_at("columns.0.total") == 2 and table.int_at("total") == 4
+  })
+}
+
+test "an empty dig has an empty table, and an unknown unit is refused" {
+  with_server(() => {
+    table = director().get("/tables/type-by-phase")
+    expect lines_of(table).is_empty() and table.int_at("total") == 0
+    expect director().get("/tables/type-by-phase?count=grams").status() == 400
+  })
+}
