@@ -1,0 +1,64 @@
+// Tests of the server as a whole. The first two find each route by themselves, including new ones.
+import keys
+import server/access_test { Customer }
+import server/request_search
+import server/scenarios { kill, start }
+import server/test_db
+import ./dig { add_member, created_id, director, server_keys, with_server }
+
+with scenarios
+with Keys, keys.KeyChecks = server_keys()
+
+// Adds one of each record that's in use, and one that can be deleted.
+fn set_up_team(name: Str) -> Customer {
+  dee = add_member("{name} dee", "director")
+  cal = add_member("{name} cal", "cataloger")
+  rae = add_member("{name} rae", "researcher")
+  (type_id, phase_id) = (dig.add_type(name, 1762, 1820), dig.add_phase(name, 1700, 1750))
+  layer_id = dig.add_layer(name, phase_id, dig.add_pit(name))
+  pieces = [(dig.add_find(layer_id, type_id, 30), 1), (dig.add_find(layer_id, type_id, 30), 1)]
+  vessel_id = dig.add_vessel(name, pieces)
+  expect cal.put("/vessels/{vessel_id}", dig.vessel_body(name, pieces)).status() == 200
+
+  spare = "{name} spare"
+  _ = (dig.add_type(spare, 1600, 1802), dig.add_phase(spare, 1751, 1800), dig.add_pit(spare))
+  _ = (dig.add_layer(spare), dig.add_find(layer_id, type_id, 2))
+
+  Customer {
+    people: [dee, cal, rae],
+    refused: [
+      (rae, "POST PUT PATCH DELETE /*"),
+      (cal, "POST PUT PATCH DELETE /* except /pits/* /layers /layers/:id /finds/* /vessels/*"),
+      (cal, "/accounts/*"),
+      (rae, "/accounts/*"),
+    ],
+    never_changes: [
+      ([cal, rae], "select * from pottery_type"),
+      ([cal, rae], "select * from phase"),
+      ([cal, rae], "select id, name, role, token_hash::text from account"),
+      ([rae], "select * from layer"),
+      ([rae], "select * from find"),
+    ],
+  }
+}
+
+test "each route keeps to its role" {
+  set_time_limit(5m)
+  access_test.run(with_server, set_up_team, [:shared("/*")], read_rows: test_db.rows)
+}
+
+test "no run of requests makes the server fail" (seed: request_search.Seed) {
+  set_time_limit(5m)
+  request_search.run(with_server, seed, set_up_team, requests: 250)
+}
+
+test "the records outlast a restart" {
+  with_server(() => {
+    dig.add_farmstead()
+    _ = dig.add_vessel("Plate", [(1, 4), (3, 2)])
+    before = director().get("/dates/phases/1").body
+    kill()
+    start([])
+    expect director().get("/dates/phases/1").body == before
+  })
+}
