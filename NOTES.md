@@ -23,10 +23,22 @@
 3. Undated types appear in totals, but never move a date.
 4. A vessel counts once in a layer, a pit or a phase, however many layers it's spread over.
 5. A layer is flagged when its finds disagree with its phase, and only then.
-6. No count is lost or used twice: a retry adds nothing, a type or a layer with finds can't be
-   deleted, and vessels never hold more fragments than were counted.
+6. No count is lost or used twice: a retry under the same key adds nothing, a type or a layer with
+   finds can't be deleted, and vessels never hold more fragments than were counted.
 7. Only the director changes types and phases, and researchers change nothing.
 
 ## Other rules
 
 - One server and its database hold one dig.
+- A name has 1 to 200 printable characters, with no space at either end. Apart from accounts, two
+  records of one kind can't share a name, even in different case.
+- A year is from -20000 to 9999, and a span includes both ends. A type has both years or neither.
+- A mean date that's halfway between two tenths goes to the later one.
+- A find has 1 to 1,000,000 fragments. A layer may have several finds of one type, which add up. So
+  to mark only some fragments as intrusive, enter them as a find of their own.
+- A vessel is made from 1 to 1,000 different finds, and may be a single fragment. Recording one
+  changes no count of fragments.
+- A find that's in a vessel can't be deleted or given another type until it's taken out of the vessel.
+- A layer is in at most one pit and one phase. A layer with no phase is never flagged.
+- Phases may overlap, and one with no layers still has a column in the table.
+- The admin's token has no account, so deleting every account doesn't lock the director out.

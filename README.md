@@ -1,3 +1,84 @@
 # Dating layers by pottery
 
-An HTTP service for one excavation, which keeps its data in Postgres. SPEC.md says what it's for.
+An HTTP service for one excavation. It turns counts of pottery fragments into dates for layers, pits
+and phases, flags the deposits whose finds disagree with their phase, and makes type-by-phase tables
+of fragments or of rejoined vessels. It keeps its data in Postgres 14 or later.
+
+## Running it
+
+`stet build` writes the server to tmp/main. Give it an empty database, and it makes its own tables.
+
+    export DATABASE_URL=postgres://localhost/dig ADMIN_TOKEN=$(openssl rand -hex 16)
+    tmp/main &
+
+It listens on 127.0.0.1:8080, unless HOST and PORT say otherwise. Set HOSTS to any names that it's
+called by. The admin's token signs in as a director. This dates a first layer:
+
+    api() { curl -s -w '\n' -H "Authorization: Bearer $ADMIN_TOKEN" "127.0.0.1:8080$@"; }
+    api /types --json '{"name": "Delft", "first_year": 1600, "last_year": 1802}'
+    api /types --json '{"name": "Creamware", "first_year": 1762, "last_year": 1820}'
+    api /phases --json '{"name": "Tenancy", "first_year": 1720, "last_year": 1760}'
+    api /layers --json '{"name": "12A"}'
+    api /layers/1/phase -X PUT --json '{"phase_id": 1}'
+    api /finds --json '{"layer_id": 1, "type_id": 1, "fragments": 30}'
+    api /finds --json '{"layer_id": 1, "type_id": 2, "fragments": 10}'
+    api /vessels --json '{"name": "Plate 1", "pieces": [{"find_id": 2, "fragments": 4}]}'
+    api /dates/layers/1
+
+Creamware wasn't made until after the phase ended, so the layer is flagged:
+
+    {"id":1,"name":"12A","earliest_date":1762,
+     "fragments":{"total":40,"dated":40,"mean_date":1723.5},
+     "vessels":{"total":1,"dated":1,"mean_date":1791.0},
+     "flags":[{"layer_id":1,"layer_name":"12A","pit_id":null,"phase_id":1,
+               "problem":"finds_too_late","type_ids":[2]}]}
+
+## Records
+
+The roles are `researcher`, `cataloger` and `director`, and each may do all that those before it may.
+Anyone who's signed in can read everything but the accounts.
+
+| Path | Changed by | Fields | Its list's filters |
+|-|-|-|-|
+| `/types` | director | `name`, and `first_year` and `last_year` unless it's undated | |
+| `/phases` | director | `name`, `first_year`, `last_year` | |
+| `/pits` | cataloger | `name` | |
+| `/layers` | cataloger | `name`, and `pit_id` if it fills a pit | `pit_id`, `phase_id` |
+| `/finds` | cataloger | `layer_id`, `type_id`, `fragments`, `intrusive` (false if left out) | `layer_id`, `type_id` |
+| `/vessels` | cataloger | `name`, `pieces`: a list of `find_id` and `fragments` | `type_id`, `find_id` |
+| `/accounts` | director | `name`, `role` | |
+
+- `GET` lists them and `POST` adds one. On `/:id`, `PATCH` changes the fields that it's sent and
+  `DELETE` removes the record. A vessel is replaced whole, by `PUT`, and an account can't be edited.
+- The director groups layers by `PUT /layers/:id/phase`, with a `phase_id` that may be null.
+- `POST /accounts/:id/token` gives an account a new bearer token, which ends its last one.
+- A list has up to 200 `items`. If it has a `next`, pass that as `?after=` for the following page.
+- Send an `Idempotency-Key` header with a write, and a retry within a day won't be counted twice.
+- A refusal has an `error` that says why, and a `field` if one is at fault.
+
+## Reports
+
+| `GET` | What it has |
+|-|-|
+| `/dates/layers`, `/dates/pits`, `/dates/phases`, each also with `/:id` | The earliest date, the mean date by fragments and by vessels side by side, and the flags of the deposit's layers. `dated` is how much of the `total` a mean rests on. A date is null if nothing gives one |
+| `/flags` | Every flagged layer, with the types at fault. `finds_too_late`: one wasn't made until after the phase. `finds_too_early`: all had stopped being made before it. Intrusive and undated finds are ignored |
+| `/tables/type-by-phase`, or with `?count=vessels` | A row for each type, whose `counts` follow the `columns`: the phases in order of time, and then the layers that have none |
+
+NOTES.md has the choices that were made where the brief is silent.
+
+## What's proved, and what's tested
+
+Proved, for any finds that the functions in src/dating.stet and src/phasing.stet are given:
+- The earliest date is the latest starting year among the datable finds that aren't intrusive.
+- The mean date is the count-weighted mean of the types' middle years, to the nearest tenth, and
+  never falls outside the years in which they were made.
+- An undated type counts in the total, and moves neither date.
+- Each vessel is counted once, under its own type, however many pieces it has.
+- Finds disagree with a phase in just the two cases above.
+
+The database checks on every write that vessels hold no more fragments than were counted, that a
+vessel is of one type, and that no record is deleted while another needs it.
+
+The rest is only tested. That includes reading the right finds for each deposit, adding up the
+table, and writing the replies, which are compared with a plain model on generated digs. It also
+includes the types that a flag names, the roles, retries, and writes that race.
