@@ -4,8 +4,9 @@
 
 1. **When do finds "disagree" with a phase?** The spec doesn't say, and gives a phase no years. Here
    the director gives each phase a first and a last year. A layer is flagged if its earliest date is
-   after the last, or if all of its datable types had stopped being made before the first. The mean
-   date raises no flag, since a type that was made for centuries can pull it out of the right phase.
+   after the last, or if all of its datable types had stopped being made before the first. Intrusive
+   finds are ignored in both. The mean date raises no flag, since a type that was made for centuries
+   can pull it out of the right phase.
 2. **Do intrusive finds count in the mean date?** The spec excludes them only from the earliest
    date, so here they count in the mean and in totals. Many archaeologists would leave them out.
 3. **What is a pit?** Fragments are counted by layer, so here a pit is the group of layers that fill
