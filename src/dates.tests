@@ -51,6 +51,47 @@ test "a correction shows in the dates at once" {
   })
 }
 
+// A deposit's earliest date and its number of fragments.
+fn date_and_total(deposit: Str) -> (Int, Int) {
+  dates = director().get("/dates/{deposit}")
+  (dates.int_at("earliest_date"), dates.int_at("fragments.total"))
+}
+
+test "a find that's moved dates its new layer, and no longer its old one" {
+  with_server(() => {
+    dig.add_farmstead()
+    expect date_and_total("layers/2") == (1762, 10) and date_and_total("layers/3") == (1600, 23)
+    moved = add_member("cal", "cataloger").patch("/finds/3", `{"layer_id":3}`)
+    expect moved.body == `{"id":3,"layer_id":3,"type_id":2,"fragments":2,"intrusive":false}`
+    expect date_and_total("layers/2") == (1600, 8) and date_and_total("layers/3") == (1762, 25)
+  })
+}
+
+test "a find that's given another type dates its layer by that one" {
+  with_server(() => {
+    dig.add_farmstead()
+    retyped = add_member("cal", "cataloger").patch("/finds/3", `{"type_id":3}`)
+    expect retyped.body == `{"id":3,"layer_id":2,"type_id":3,"fragments":2,"intrusive":false}`
+    expect date_and_total("layers/2") == (1820, 10)
+  })
+}
+
+test "a layer that's moved dates its new pit, and no longer its old one" {
+  with_server(() => {
+    dig.add_farmstead()
+    (cal, privy) = (add_member("cal", "cataloger"), dig.add_pit("Privy"))
+    expect cal.patch("/layers/4", `{"pit_id":1}`).status() == 200
+    expect date_and_total("pits/1") == (1820, 22)
+
+    expect cal.patch("/layers/4", "\{\"pit_id\":{privy}}").status() == 200
+    expect date_and_total("pits/1") == (1762, 17) and date_and_total("pits/{privy}") == (1820, 5)
+
+    taken_out = cal.patch("/layers/1", `{"pit_id":null}`)
+    expect taken_out.body == `{"id":1,"name":"12A","pit_id":null,"phase_id":1}`
+    expect date_and_total("pits/1") == (1762, 10)
+  })
+}
+
 test "dates are listed a page at a time" {
   with_server(() => {
     dig.add_farmstead()
