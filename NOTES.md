@@ -26,7 +26,8 @@
 5. A layer is flagged when its finds disagree with its phase, and only then.
 6. No count is lost or used twice: a retry under the same key adds nothing, a type or a layer with
    finds can't be deleted, and vessels never hold more fragments than were counted.
-7. Only the director changes types and phases, and researchers change nothing.
+7. Only the director changes types and phases, or says which phase a layer is in. Researchers change
+   nothing.
 
 ## Other rules
 
@@ -41,5 +42,6 @@
   changes no count of fragments.
 - A find that's in a vessel can't be deleted or given another type until it's taken out of the vessel.
 - A layer is in at most one pit and one phase. A layer with no phase is never flagged.
+- A cataloger may delete a layer that has no finds, even one that the director has put in a phase.
 - Phases may overlap, and one with no layers still has a column in the table.
 - The admin's token has no account, so deleting every account doesn't lock the director out.

@@ -107,7 +107,20 @@ pub Layers is row_ids.Table {
 }
 
 pub fn layers(_: Member) -> sql.Rows<Layers> { Layers.rows().read_only() }
-pub fn layers_to_change(_: Cataloger) -> sql.Writable<Layers, sql.Everyone> { Layers.rows() }
+
+// A write through these rows fails with 403 if it changes a layer's phase, or gives a new layer
+// one. The subquery sees the table as it was before the write.
+pub fn layers_to_change(_: Cataloger) -> sql.Writable<Layers, sql.Everyone> {
+  layers_in_their_phases()
+}
+
+fn layers_in_their_phases() -> sql.Writable<Layers, sql.Everyone> {
+  Layers.rows().restrict_to("true", after_write: """
+    layer.phase_id is not distinct from
+      (select earlier.phase_id from {Layers.rows()} earlier where earlier.id = layer.id)
+    """)
+}
+
 pub fn layers_to_group(_: Director) -> sql.Writable<Layers, sql.Everyone> { Layers.rows() }
 
 pub type Finds {}

@@ -36,8 +36,12 @@ fn set_up_team(name: Str) -> Customer {
       ([cal, rae], "select * from pottery_type"),
       ([cal, rae], "select * from phase"),
       ([cal, rae], "select id, name, role, token_hash::text from account"),
+      ([cal, rae], "select id, phase_id from layer where phase_id is not null"),
+      ([rae], "select * from pit"),
       ([rae], "select * from layer"),
       ([rae], "select * from find"),
+      ([rae], "select * from vessel"),
+      ([rae], "select * from piece"),
     ],
   }
 }
