@@ -18,6 +18,7 @@ pub fn are_in_order(first: Year?, last: Year?) -> Bool {
 // A type's years, from the two columns that hold them. It's none if the type is undated.
 pub fn of(first: Year?, last: Year?) -> Years? {
   require are_in_order(first, last)
+  claim result?.first == first and result?.last == last
 
   Years { first: try first, last: try last }
 }
