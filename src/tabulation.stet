@@ -1,0 +1,162 @@
+// How counts of pottery become a type-by-phase table.
+import format
+import json { Json }
+import sql { Row }
+import ./dating { Piece, Summary, Tally }
+import ./years { Year }
+
+pub type Unit = fragments | vessels
+pub Unit is Json
+
+pub data Phase is Row { id: Int, name: Text }
+pub data PotteryType is Row { id: Int, name: Text, first_year: Year?, last_year: Year? }
+
+// The column with no phase is for the layers that haven't been given one.
+pub data Column { phase_id: Int?, name: Text?, summary: format.Flat<Summary> }
+Column is Json { writes_null = true }
+
+pub data TypeRow {
+  type_id: Int,
+  name: Text,
+  first_year: Year?,
+  last_year: Year?,
+  counts: List<Int>,  // one for each column
+  total: Int,
+}
+
+TypeRow is Json { writes_null = true }
+
+pub data Table is Json { count: Unit, columns: List<Column>, rows: List<TypeRow>, total: Int }
+
+// There's a row for each type, dated or not, and a column for each phase and then one for no phase.
+spec fn is_laid_out(table: Table, phases: [Phase], types: [PotteryType]) -> Bool {
+  table.rows.size == types.size
+    and table.columns.size == phases.size + 1
+    and (every at, row in table.rows {
+      row.type_id == types[at].id and row.counts.size == table.columns.size
+    })
+    and (every at, column in table.columns { column.phase_id == phases.get(at)?.id })
+}
+
+spec fn count_of_type(tallies: [Tally], type_id: Int) -> Int {
+  tallies.sum(tally => if tally.type_id == type_id { tally.count } else { 0 })
+}
+
+// `finds` are by the id of their phase.
+pub fn of_fragments(phases: [Phase], types: [PotteryType], finds: Map<Int?, List<Tally>>) -> Table {
+  claim is_laid_out(result, phases, types)
+
+  // A cell has the fragments of its type in its phase, and a row's total has those in the whole
+  // dig.
+  claim every row in result.rows {
+    every at, column in result.columns {
+      row.counts[at] == count_of_type(finds.get(column.phase_id) else [], row.type_id)
+    }
+  }
+
+  claim every row in result.rows {
+    row.total == count_of_type(finds.values().flat_map(in_phase => in_phase), row.type_id)
+  }
+
+  // The other totals have every fragment, whether or not its type is dated.
+  claim every column in result.columns {
+    column.summary.value.total == (finds.get(column.phase_id) else []).sum(find => find.count)
+  }
+
+  claim every column in result.columns {
+    column.summary.value == dating.summarize(finds.get(column.phase_id) else [])
+  }
+
+  claim result.total == finds.values().flat_map(in_phase => in_phase).sum(find => find.count)
+
+  tabulate(:fragments, phases, types, finds, finds.values().flat_map(in_phase => in_phase))
+}
+
+// A vessel may be in several phases, so the whole dig's are counted afresh and not added up.
+pub fn of_vessels(phases: [Phase], types: [PotteryType], pieces: Map<Int?, List<Piece>>) -> Table {
+  var by_phase = Map<Int?, List<Tally>>()
+  for phase_id, in_phase in pieces { by_phase[phase_id] = dating.tally_vessels(in_phase) }
+  tabulate(
+    :vessels,
+    phases,
+    types,
+    by_phase,
+    dating.tally_vessels(pieces.values().flat_map(in_phase => in_phase)),
+  )
+}
+
+fn tabulate(
+  unit: Unit,
+  phases: [Phase],
+  types: [PotteryType],
+  by_phase: Map<Int?, List<Tally>>,
+  in_all: [Tally],
+) -> Table {
+  claim is_laid_out(result, phases, types)
+  claim every row in result.rows {
+    every at, column in result.columns {
+      row.counts[at] == count_of_type(by_phase.get(column.phase_id) else [], row.type_id)
+    }
+  }
+
+  claim every row in result.rows { row.total == count_of_type(in_all, row.type_id) }
+  claim every column in result.columns {
+    column.summary.value == dating.summarize(by_phase.get(column.phase_id) else [])
+  }
+
+  claim result.total == in_all.sum(tally => tally.count)
+
+  var columns = List<Column>(), cells = List<Map<Int, Int>>()
+  for at in 0..phases.size + 1 {
+    phase = phases.get(at)
+    tallies = by_phase.get(phase?.id) else []
+    columns.push(Column {
+      phase_id: phase?.id,
+      name: phase?.name,
+      summary: format.Flat(dating.summarize(tallies)),
+    })
+
+    cells.push(count_by_type(tallies))
+  }
+
+  totals = count_by_type(in_all)
+  rows = types.map(row => TypeRow {
+    type_id: row.id,
+    name: row.name,
+    first_year: row.first_year,
+    last_year: row.last_year,
+    counts: cells.map(column => column.get(row.id) else 0),
+    total: totals.get(row.id) else 0,
+  })
+
+  Table { count: unit, columns, rows, total: in_all.sum(tally => tally.count) }
+}
+
+fn count_by_type(tallies: [Tally]) -> Map<Int, Int> {
+  claim every type_id: Int {
+    (result.get(type_id) else 0) == count_of_type(tallies, type_id)
+  }
+
+  var counts = Map<Int, Int>()
+  for tally in tallies { counts.get_or_insert(tally.type_id, 0) += tally.count }
+  counts
+}
+
+// No fragment is left out of the rows or is in two of them, as long as each type is listed once.
+pub proof fn the_rows_add_up(phases: [Phase], types: [PotteryType], finds: Map<Int?, List<Tally>>) {
+  require every find in finds.values().flat_map(in_phase => in_phase) {
+    types.count(listed => listed.id == find.type_id) == 1
+  }
+
+  claim of_fragments(phases, types, finds).rows.sum(row => row.total)
+    == of_fragments(phases, types, finds).total
+
+  types_add_up(types, finds.values().flat_map(in_phase => in_phase))
+}
+
+proof fn types_add_up(types: [PotteryType], tallies: [Tally]) {
+  require every tally in tallies { types.count(listed => listed.id == tally.type_id) == 1 }
+  claim types.sum(listed => count_of_type(tallies, listed.id)) == tallies.sum(tally => tally.count)
+
+  if not tallies.is_empty() { types_add_up(types, tallies[..tallies.size - 1]) }
+}
