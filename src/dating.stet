@@ -85,8 +85,36 @@ pub fn summarize(tallies: [Tally]) -> Summary {
 // The part of a vessel that came from one find.
 pub data Piece { vessel_id: Int, type_id: Int, years: Years? }
 
+// How many different vessels the pieces came from. Each is counted at its first piece.
+pub spec fn vessel_count(pieces: [Piece]) -> Int {
+  last = pieces.last() else return 0
+  earlier = pieces[..pieces.size - 1]
+  vessel_count(earlier) + if has_vessel(earlier, last.vessel_id) { 0 } else { 1 }
+}
+
+// The same, for the vessels of one type.
+pub spec fn vessels_of_type(pieces: [Piece], type_id: Int) -> Int {
+  last = pieces.last() else return 0
+  earlier = pieces[..pieces.size - 1]
+  is_counted = last.type_id == type_id and not has_vessel(earlier, last.vessel_id)
+  vessels_of_type(earlier, type_id) + if is_counted { 1 } else { 0 }
+}
+
+spec fn has_vessel(pieces: [Piece], vessel_id: Int) -> Bool {
+  pieces.any(piece => piece.vessel_id == vessel_id)
+}
+
+pub spec fn count_of_type(tallies: [Tally], type_id: Int) -> Int {
+  tallies.sum(tally => if tally.type_id == type_id { tally.count } else { 0 })
+}
+
 // Counts each vessel once, however many of a deposit's layers its pieces came from.
 pub fn tally_vessels(pieces: [Piece]) -> List<Tally> {
+  claim result.sum(tally => tally.count) == vessel_count(pieces)
+  claim every type_id: Int {
+    count_of_type(result, type_id) == vessels_of_type(pieces, type_id)
+  }
+
   claim result.size == one_of_each_vessel(pieces).size
   claim every at, piece in one_of_each_vessel(pieces) {
     result[at].count == 1
@@ -101,9 +129,23 @@ pub fn tally_vessels(pieces: [Piece]) -> List<Tally> {
 fn one_of_each_vessel(pieces: [Piece]) -> List<Piece> {
   claim every piece in pieces { result.count(kept => kept.vessel_id == piece.vessel_id) == 1 }
   claim every kept in result { pieces.has(kept) }
+  claim result.size == vessel_count(pieces)
+  claim every type_id: Int {
+    result.count(kept => kept.type_id == type_id) == vessels_of_type(pieces, type_id)
+  }
 
   var seen = Set<Int>(), kept = List<Piece>()
-  for piece in pieces {
+  for at, piece in pieces {
+    invariant every id: Int { seen.has(id) == has_vessel(pieces[..at], id) }
+    invariant every id: Int {
+      kept.count(other => other.vessel_id == id) == if seen.has(id) { 1 } else { 0 }
+    }
+
+    invariant kept.size == vessel_count(pieces[..at])
+    invariant every type_id: Int {
+      kept.count(other => other.type_id == type_id) == vessels_of_type(pieces[..at], type_id)
+    }
+
     if seen.add(piece.vessel_id) { kept.push(piece) }
   }
 
@@ -125,6 +167,16 @@ pub proof fn an_intrusion_leaves_the_earliest_date(
 ) {
   require intrusion.intrusive, before.size + after.size < 1 << 48
   claim earliest_date(before + [intrusion] + after) == earliest_date(before + after)
+}
+
+// A vessel is counted however few its pieces are, and is never counted again for another layer's.
+pub proof fn a_spread_vessel_counts_once(pieces: [Piece], another: Piece) {
+  require pieces.size < 1 << 48
+  claim if pieces.any(piece => piece.vessel_id == another.vessel_id) {
+    summarize(tally_vessels(pieces + [another])).total == summarize(tally_vessels(pieces)).total
+  } else {
+    summarize(tally_vessels(pieces + [another])).total == summarize(tally_vessels(pieces)).total + 1
+  }
 }
 
 pub proof fn the_mean_is_within_the_years_of_manufacture(tallies: [Tally], span: Years) {

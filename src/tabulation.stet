@@ -2,7 +2,7 @@
 import format
 import json { Json }
 import sql { Row }
-import ./dating { Piece, Summary, Tally }
+import ./dating { Piece, Summary, Tally, count_of_type, vessel_count, vessels_of_type }
 import ./years { Year }
 
 pub type Unit = fragments | vessels
@@ -38,10 +38,6 @@ spec fn is_laid_out(table: Table, phases: [Phase], types: [PotteryType]) -> Bool
     and (every at, column in table.columns { column.phase_id == phases.get(at)?.id })
 }
 
-spec fn count_of_type(tallies: [Tally], type_id: Int) -> Int {
-  tallies.sum(tally => if tally.type_id == type_id { tally.count } else { 0 })
-}
-
 // `finds` are by the id of their phase.
 pub fn of_fragments(phases: [Phase], types: [PotteryType], finds: Map<Int?, List<Tally>>) -> Table {
   claim is_laid_out(result, phases, types)
@@ -74,8 +70,33 @@ pub fn of_fragments(phases: [Phase], types: [PotteryType], finds: Map<Int?, List
 
 // A vessel may be in several phases, so the whole dig's are counted afresh and not added up.
 pub fn of_vessels(phases: [Phase], types: [PotteryType], pieces: Map<Int?, List<Piece>>) -> Table {
-  var by_phase = Map<Int?, List<Tally>>()
-  for phase_id, in_phase in pieces { by_phase[phase_id] = dating.tally_vessels(in_phase) }
+  claim is_laid_out(result, phases, types)
+
+  // A vessel counts once in its cell, however many of the phase's layers it's in, and once in its
+  // row's total.
+  claim every row in result.rows {
+    every at, column in result.columns {
+      row.counts[at] == vessels_of_type(pieces.get(column.phase_id) else [], row.type_id)
+    }
+  }
+
+  claim every row in result.rows {
+    row.total == vessels_of_type(pieces.values().flat_map(in_phase => in_phase), row.type_id)
+  }
+
+  // The other totals have every vessel once, whether or not its type is dated.
+  claim every column in result.columns {
+    column.summary.value.total == vessel_count(pieces.get(column.phase_id) else [])
+  }
+
+  claim every column in result.columns {
+    column.summary.value
+      == dating.summarize(dating.tally_vessels(pieces.get(column.phase_id) else []))
+  }
+
+  claim result.total == vessel_count(pieces.values().flat_map(in_phase => in_phase))
+
+  by_phase = tally_each_phase(pieces)
   tabulate(
     :vessels,
     phases,
@@ -83,6 +104,28 @@ pub fn of_vessels(phases: [Phase], types: [PotteryType], pieces: Map<Int?, List<
     by_phase,
     dating.tally_vessels(pieces.values().flat_map(in_phase => in_phase)),
   )
+}
+
+fn tally_each_phase(pieces: Map<Int?, List<Piece>>) -> Map<Int?, List<Tally>> {
+  claim every phase_id: Int? {
+    (result.get(phase_id) else []) == dating.tally_vessels(pieces.get(phase_id) else [])
+  }
+
+  claim every phase_id: Int? {
+    (result.get(phase_id) else []).sum(tally => tally.count)
+      == vessel_count(pieces.get(phase_id) else [])
+  }
+
+  claim every phase_id: Int? {
+    every type_id: Int {
+      count_of_type(result.get(phase_id) else [], type_id)
+        == vessels_of_type(pieces.get(phase_id) else [], type_id)
+    }
+  }
+
+  var by_phase = Map<Int?, List<Tally>>()
+  for phase_id, in_phase in pieces { by_phase[phase_id] = dating.tally_vessels(in_phase) }
+  by_phase
 }
 
 fn tabulate(

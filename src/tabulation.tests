@@ -1,0 +1,21 @@
+import ./years { Years }
+
+const phases: List<Phase> = [Phase { id: 8, name: "Settlement" }, Phase { id: 3, name: "Tenancy" }]
+
+const types: List<PotteryType> = [
+  PotteryType { id: 5, name: "Delft", first_year: 1600, last_year: 1802 },
+  PotteryType { id: 2, name: "Colonoware", first_year: none, last_year: none },
+]
+
+test "a vessel counts once in a phase's cell, and an undated one is in every total" {
+  bowl = Piece { vessel_id: 1, type_id: 5, years: Years { first: 1600, last: 1802 } }
+  (mug, jar) = (Piece { ..bowl, vessel_id: 2 }, Piece { vessel_id: 3, type_id: 2, years: none })
+  var pieces = Map<Int?, List<Piece>>()
+  pieces[3] = [bowl, jar, mug, bowl, jar]
+  pieces[none] = [bowl]
+
+  table = of_vessels(phases, types, pieces)
+  expect table.rows.map(row => (copy row.counts, row.total)) == [([0, 2, 1], 2), ([0, 1, 0], 1)]
+  expect table.columns.map(column => column.summary.value.total) == [0, 3, 1] and table.total == 3
+  expect table.columns[1].summary.value.mean_date == 1701.0
+}
