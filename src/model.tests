@@ -1,0 +1,139 @@
+// A plain model of a dig and its reports. It's written from the words of SPEC.md and NOTES.md, and
+// calls nothing of the server's.
+import json
+import server/scenarios { Reply }
+import ./dig { director }
+
+pub type Span = (Int, Int)  // a first and a last year
+
+pub data Layer { phase_id: Int?, pit_id: Int? }
+pub data Find { layer_id: Int, type_id: Int, fragments: Int, intrusive: Bool }
+pub data Vessel { type_id: Int, pieces: Map<Int, Int> }  // its fragments, by the id of their find
+
+// Each kind of record, in order of id. A layer's name is its id.
+pub data Model {
+  types: Map<Int, Span?> = Map(),
+  phases: Map<Int, Span> = Map(),
+  pits: List<Int> = [],
+  layers: Map<Int, Layer> = Map(),
+  finds: Map<Int, Find> = Map(),
+  vessels: Map<Int, Vessel> = Map(),
+}
+
+fn Model.layers_where(self, is_wanted: fn(Layer) -> Bool) -> List<Int> {
+  @layers.keys().filter(id => is_wanted(@layers[id]))
+}
+
+fn Model.finds_in(self, layers: [Int]) -> List<Find> {
+  @finds.values().filter(find => layers.has(find.layer_id))
+}
+
+// The type of each fragment, or of each vessel, in these layers.
+fn Model.things(self, layers: [Int], unit: Str) -> List<Int> {
+  if unit == "fragments" {
+    return @finds_in(layers).flat_map(find => List.filled(find.fragments, find.type_id))
+  }
+
+  @vessels.values()
+    .filter(vessel => vessel.pieces.any((find_id, _) => layers.has(@finds[find_id].layer_id)))
+    .map(vessel => vessel.type_id)
+}
+
+fn Model.expect_summary(self, reply: Reply, path: Str, types: [Int]) {
+  middles = types.filter_map(id => @types[id]).map(((first, last)) => F64(first + last) / 2.0)
+  expect reply.int_at("{path}.total") == types.size and reply.int_at("{path}.dated") == middles.size
+  var sum = 0.0
+  for middle in middles { sum += middle }
+  mean = if middles.is_empty() {
+    "null"
+  } else {
+    ((sum * 10.0 / F64(middles.size)).round() / 10.0).to_fixed(1)
+  }
+
+  expect reply.json_at("{path}.mean_date") == mean
+}
+
+// The years of each dated type that has a find in these layers which isn't intrusive.
+fn Model.trusted_years(self, layers: [Int]) -> Map<Int, Span> {
+  var trusted = Map<Int, Span>()
+  for id, made in @types {
+    is_found = @finds_in(layers).any(find => find.type_id == id and not find.intrusive)
+    if is_found and made is some(span) { trusted[id] = span }
+  }
+
+  trusted
+}
+
+// A layer's flag, as JSON.
+fn Model.flag(self, id: Int) -> Text? {
+  layer = @layers[id]
+  (start, end) = @phases[try layer.phase_id]
+  trusted = @trusted_years([id])
+  (problem, type_ids) = if (try trusted.values().map(span => span.0).max()) > end {
+    ("finds_too_late", trusted.keys().filter(type_id => trusted[type_id].0 > end))
+  } else if (try trusted.values().map(span => span.1).max()) < start {
+    ("finds_too_early", trusted.keys())
+  } else {
+    return none
+  }
+
+  json.object()
+    .put("layer_id", id)
+    .put("layer_name", "{id}")
+    .put("pit_id", layer.pit_id)
+    .put("phase_id", layer.phase_id)
+    .put("problem", problem)
+    .put("type_ids", type_ids)
+    .finish()
+}
+
+fn Model.flags(self, layers: [Int]) -> Text { "[{layers.filter_map(id => @flag(id)).join(",")}]" }
+
+fn Model.expect_dates(self, kind: Str, ids: [Int], layers_of: fn(Int) -> List<Int>) {
+  list = director().get("/dates/{kind}")
+  expect list.int_at("items.size") == ids.size
+  for at, id in ids {
+    (path, layers) = ("items.{at}", layers_of(id))
+    earliest = @trusted_years(layers).values().map(span => span.0).max().map(year => "{year}")
+    expect list.int_at("{path}.id") == id
+    expect list.json_at("{path}.earliest_date") == (earliest else "null")
+    for unit in ["fragments", "vessels"] {
+      @expect_summary(list, "{path}.{unit}", @things(layers, unit))
+    }
+
+    expect list.json_at("{path}.flags") == @flags(layers)
+  }
+}
+
+fn Model.expect_table(self, unit: Str) {
+  table = director().get("/tables/type-by-phase?count={unit}")
+  rows = @types.keys().sorted_by(id => (@types[id] is none, @types[id] else (0, 0)))
+  var columns = @phases.keys().sorted_by(id => @phases[id]).map(id => some(id))
+  columns.push(none)
+  expect table.int_at("rows.size") == rows.size and table.int_at("columns.size") == columns.size
+
+  for column, phase_id in columns {
+    things = @things(@layers_where(layer => layer.phase_id == phase_id), unit)
+    expect table.json_at("columns.{column}.phase_id") == json.encode(phase_id)
+    @expect_summary(table, "columns.{column}", things)
+    for row, type_id in rows {
+      expect table.int_at("rows.{row}.counts.{column}") == things.count(id => id == type_id)
+    }
+  }
+
+  things = @things(@layers.keys(), unit)
+  expect table.int_at("total") == things.size
+  for row, type_id in rows {
+    expect table.int_at("rows.{row}.type_id") == type_id
+    expect table.int_at("rows.{row}.total") == things.count(id => id == type_id)
+  }
+}
+
+// Asks the server for every report.
+pub fn Model.expect_reports(self) {
+  @expect_dates("layers", @layers.keys(), id => [id])
+  @expect_dates("pits", @pits, id => @layers_where(layer => layer.pit_id == id))
+  @expect_dates("phases", @phases.keys(), id => @layers_where(layer => layer.phase_id == id))
+  expect director().get("/flags").json_at("items") == @flags(@layers.keys())
+  for unit in ["fragments", "vessels"] { @expect_table(unit) }
+}
