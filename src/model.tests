@@ -137,3 +137,39 @@ pub fn Model.expect_reports(self) {
   expect director().get("/flags").json_at("items") == @flags(@layers.keys())
   for unit in ["fragments", "vessels"] { @expect_table(unit) }
 }
+
+// Whether each record has those that it needs, each vessel is of one type, and the vessels hold no
+// more fragments than were counted.
+pub fn Model.is_sound(self) -> Bool {
+  @layers.all((_, layer) => {
+    (layer.phase_id.map(id => @phases.has(id)) else true)
+      and (layer.pit_id.map(id => @pits.has(id)) else true)
+  })
+    and @finds.all((_, find) => @layers.has(find.layer_id) and @types.has(find.type_id))
+    and @vessels.all(
+      (_, vessel) => vessel.pieces.all((id, _) => @finds.get(id)?.type_id == vessel.type_id)
+    )
+    and @finds.all(
+      (id, find) => @vessels.values().sum(vessel => vessel.pieces.get(id) else 0) <= find.fragments
+    )
+}
+
+// Asks the server for what the reports don't show: each find by itself, and each vessel's pieces.
+pub fn Model.expect_counts(self) {
+  finds = @finds.map(
+    (
+      id,
+      find,
+    ) => "\{\"id\":{id},{dig.find_body(find.layer_id, find.type_id, find.fragments, find.intrusive)[1..]}"
+  )
+  expect director().get("/finds").json_at("items") == "[{finds.join(",")}]"
+
+  vessels = director().get("/vessels")
+  expect vessels.int_at("items.size") == @vessels.size
+  for at, vessel in @vessels.values() {
+    pieces = vessel.pieces.map(
+      (id, count) => json.object().put("find_id", id).put("fragments", count).finish()
+    )
+    expect vessels.json_at("items.{at}.pieces") == "[{pieces.join(",")}]"
+  }
+}

@@ -1,6 +1,8 @@
-// Enters a generated dig through the routes, and compares every report with the model's.
+// Enters a generated dig through the routes and revises it, and compares every report with the
+// model's.
+import json
 import keys
-import server/scenarios
+import server/scenarios { Reply }
 import ./dig { director, server_keys, with_server }
 import ./model { Model }
 
@@ -83,4 +85,249 @@ fn enter(site: Site) -> Model {
 test "every report agrees with a plain model" (site: Site) {
   set_time_limit(5m)
   with_server(() => enter(site).expect_reports())
+}
+
+// ## Revisions
+
+// Chooses one of the records of its kind that are left.
+type Pick = Int where 0 <= it < 14
+
+fn pick(ids: [Int], choice: Pick) -> Int? {
+  if ids.is_empty() { none } else { ids[choice % ids.size] }
+}
+
+// A vessel with this many fragments of one find, and one of each of some others of its type.
+data Joining { find: Pick, fragments: Few, others: [Pick?; 2] }
+
+type Revision =
+  | add_find(layer: Pick, ware: Pick, fragments: Few)
+  | move_find(find: Pick, layer: Pick)
+  | retype_find(find: Pick, ware: Pick)
+  | recount_find(find: Pick, fragments: Few)
+  | toggle_intrusive(find: Pick)
+  | delete_find(Pick)
+  | move_layer(layer: Pick, pit: Pick?)
+  | regroup_layer(layer: Pick, phase: Pick?)
+  | delete_layer(Pick)
+  | delete_pit(Pick)
+  | redate_type(ware: Pick, like: Ware)
+  | delete_type(Pick)
+  | redate_phase(phase: Pick, like: Ware)
+  | delete_phase(Pick)
+  | add_vessel(Joining)
+  | replace_vessel(Pick, Joining)
+  | delete_vessel(Pick)
+
+fn vessel_for(records: Model, joining: Joining) -> model.Vessel? {
+  main_id = try pick(records.finds.keys(), joining.find)
+  type_id = records.finds[main_id].type_id
+  alike = records.finds.keys().filter(id => records.finds[id].type_id == type_id)
+  others = joining.others.filter_map(other => pick(alike, try other))
+  ids = alike.filter(id => id == main_id or others.has(id))
+  model.Vessel {
+    type_id,
+    pieces: Map.of(ids, id => (id, if id == main_id { Int(joining.fragments) } else { 1 })),
+  }
+}
+
+fn years_body(span: model.Span?) -> Text {
+  json.object()
+    .put("first_year", span.map(years => years.0))
+    .put("last_year", span.map(years => years.1))
+    .finish()
+}
+
+// Makes a revision in the model, whether or not it should be refused, and sends it to the server.
+// Returns none if there's no record to make it on. A vessel that's recorded gets `name`.
+fn send(edit records: Model, revision: Revision, name: Str) -> Reply? {
+  (types, phases, layers) = (records.types.keys(), records.phases.keys(), records.layers.keys())
+  (finds, vessels) = (records.finds.keys(), records.vessels.keys())
+  match revision {
+    :add_find(layer, ware, fragments) => {
+      (layer_id, type_id) = (try pick(layers, layer), try pick(types, ware))
+      reply = director().post("/finds", dig.find_body(layer_id, type_id, fragments))
+      records.finds[dig.created_id(reply)] = model.Find {
+        layer_id,
+        type_id,
+        fragments,
+        intrusive: false,
+      }
+
+      reply
+    }
+    :move_find(find, layer) => {
+      (id, layer_id) = (try pick(finds, find), try pick(layers, layer))
+      records.finds[id].layer_id = layer_id
+      director().patch("/finds/{id}", json.object().put("layer_id", layer_id).finish())
+    }
+    :retype_find(find, ware) => {
+      (id, type_id) = (try pick(finds, find), try pick(types, ware))
+      records.finds[id].type_id = type_id
+      director().patch("/finds/{id}", json.object().put("type_id", type_id).finish())
+    }
+    :recount_find(find, fragments) => {
+      id = try pick(finds, find)
+      records.finds[id].fragments = fragments
+      director().patch("/finds/{id}", json.object().put("fragments", fragments).finish())
+    }
+    :toggle_intrusive(find) => {
+      id = try pick(finds, find)
+      intrusive = not records.finds[id].intrusive
+      records.finds[id].intrusive = intrusive
+      director().patch("/finds/{id}", json.object().put("intrusive", intrusive).finish())
+    }
+    :delete_find(find) => {
+      id = try pick(finds, find)
+      records.finds.retain((other, _) => other != id)
+      director().delete("/finds/{id}")
+    }
+    :move_layer(layer, pit) => {
+      (id, pit_id) = (try pick(layers, layer), pick_any(records.pits, pit))
+      records.layers[id].pit_id = pit_id
+      director().patch("/layers/{id}", json.object().put("pit_id", pit_id).finish())
+    }
+    :regroup_layer(layer, phase) => {
+      (id, phase_id) = (try pick(layers, layer), pick_any(phases, phase))
+      records.layers[id].phase_id = phase_id
+      director().put("/layers/{id}/phase", json.object().put("phase_id", phase_id).finish())
+    }
+    :delete_layer(layer) => {
+      id = try pick(layers, layer)
+      records.layers.retain((other, _) => other != id)
+      director().delete("/layers/{id}")
+    }
+    :delete_pit(pit) => {
+      id = try pick(records.pits, pit)
+      records.pits.retain(other => other != id)
+      director().delete("/pits/{id}")
+    }
+    :redate_type(ware, like) => {
+      id = try pick(types, ware)
+      records.types[id] = like.made
+      director().patch("/types/{id}", years_body(like.made))
+    }
+    :delete_type(ware) => {
+      id = try pick(types, ware)
+      records.types.retain((other, _) => other != id)
+      director().delete("/types/{id}")
+    }
+    :redate_phase(phase, like) => {
+      id = try pick(phases, phase)
+      records.phases[id] = try like.made
+      director().patch("/phases/{id}", years_body(like.made))
+    }
+    :delete_phase(phase) => {
+      id = try pick(phases, phase)
+      records.phases.retain((other, _) => other != id)
+      director().delete("/phases/{id}")
+    }
+    :add_vessel(joining) => {
+      vessel = try vessel_for(records, joining)
+      reply = director()
+        .post("/vessels", dig.vessel_body(name, vessel.pieces.map((id, count) => (id, count))))
+      records.vessels[if reply.status() == 201 { reply.int_at("id") } else { 0 }] = vessel
+      reply
+    }
+    :replace_vessel(which, joining) => {
+      (id, vessel) = (try pick(vessels, which), try vessel_for(records, joining))
+      records.vessels[id] = vessel
+      director().put(
+        "/vessels/{id}",
+        dig.vessel_body(name, vessel.pieces.map((find_id, count) => (find_id, count))),
+      )
+    }
+    :delete_vessel(vessel) => {
+      id = try pick(vessels, vessel)
+      records.vessels.retain((other, _) => other != id)
+      director().delete("/vessels/{id}")
+    }
+  }
+}
+
+fn pick_any(ids: [Int], choice: Pick?) -> Int? { pick(ids, try choice) }
+
+// The server has to accept just the revisions that leave the model sound, and the others have to
+// change nothing. Returns the positions of those that it refused.
+fn revise(site: Site, revisions: [Revision]) -> List<Int> {
+  var records = enter(site), refused = List<Int>()
+  for at, revision in revisions {
+    var revised = copy records
+    reply = send(edit revised, revision, "vessel {at}") else continue
+    if revised.is_sound() {
+      expect 200 <= reply.status() < 300
+      records = revised
+    } else {
+      expect reply.status() == 409
+      refused.push(at)
+    }
+
+    records.expect_reports()
+    records.expect_counts()
+  }
+
+  refused
+}
+
+test "every report still agrees after each revision" (site: Site, revisions: [Revision; 10]) {
+  set_time_limit(5m)
+  with_server(() => { _ = revise(site, revisions) })
+}
+
+// A quick run draws too few digs to be sure of these.
+test "every report agrees after each kind of revision, and each kind of refusal" {
+  var site = Site {
+    layers: [
+      Layer { phase: :settlement, pit: :well },
+      Layer { phase: :settlement, pit: :well },
+      Layer { phase: :tenancy, pit: :cellar },
+      Layer { phase: none, pit: none },
+    ],
+    finds: [none; 14],
+  }
+
+  site.finds[0] = Find { layer: 0, ware: :delft, fragments: 5, intrusive: false, pot: :first }
+  site.finds[1] = Find { layer: 1, ware: :delft, fragments: 3, intrusive: false, pot: :first }
+  site.finds[2] = Find { layer: 0, ware: :pearlware, fragments: 2, intrusive: false, pot: none }
+  site.finds[3] = Find { layer: 0, ware: :creamware, fragments: 1, intrusive: true, pot: none }
+  site.finds[4] = Find { layer: 2, ware: :borderware, fragments: 4, intrusive: false, pot: none }
+  site.finds[5] = Find { layer: 3, ware: :colonoware, fragments: 9, intrusive: false, pot: :first }
+
+  refusals: List<Revision> = [
+    :retype_find(0, 2),
+    :delete_find(0),
+    :delete_layer(0),
+    :delete_pit(0),
+    :delete_type(0),
+    :delete_phase(0),
+    :add_vessel(Joining { find: 1, fragments: 3, others: [0, none] }),
+    :replace_vessel(0, Joining { find: 1, fragments: 4, others: [none, none] }),
+  ]
+
+  corrections: List<Revision> = [
+    :add_find(0, 4, 6),  // so that a late type has two finds in one layer
+    :toggle_intrusive(3),
+    :redate_type(1, :borderware),
+    :move_find(1, 2),
+    :retype_find(2, 2),
+    :recount_find(0, 2),
+    :move_layer(2, 0),
+    :move_layer(1, none),
+    :delete_pit(1),
+    :redate_phase(0, :pearlware),
+    :regroup_layer(3, 0),
+    :regroup_layer(2, none),
+    :delete_phase(1),
+    :delete_layer(1),
+    :add_vessel(Joining { find: 1, fragments: 2, others: [0, none] }),
+    :replace_vessel(0, Joining { find: 4, fragments: 4, others: [none, none] }),
+    :redate_type(0, :colonoware),
+    :delete_vessel(1),
+    :delete_find(5),
+    :delete_type(5),
+  ]
+
+  with_server(() => {
+    expect revise(site, refusals + corrections + [:recount_find(4, 3)])
+      == [0, 1, 2, 3, 4, 5, 6, 7, 28]
+  })
 }
