@@ -29,18 +29,28 @@ TypeRow is Json { writes_null = true }
 pub data Table is Json { count: Unit, columns: List<Column>, rows: List<TypeRow>, total: Int }
 
 // There's a row for each type, dated or not, and a column for each phase and then one for no phase.
-spec fn is_laid_out(table: Table, phases: [Phase], types: [PotteryType]) -> Bool {
-  table.rows.size == types.size
+spec fn is_laid_out(table: Table, unit: Unit, phases: [Phase], types: [PotteryType]) -> Bool {
+  table.count == unit
+    and table.rows.size == types.size
     and table.columns.size == phases.size + 1
     and (every at, row in table.rows {
-      row.type_id == types[at].id and row.counts.size == table.columns.size
+      is_row_of(row, types[at]) and row.counts.size == table.columns.size
     })
-    and (every at, column in table.columns { column.phase_id == phases.get(at)?.id })
+    and (every at, column in table.columns {
+      column.phase_id == phases.get(at)?.id and column.name == phases.get(at)?.name
+    })
+}
+
+spec fn is_row_of(row: TypeRow, listed: PotteryType) -> Bool {
+  row.type_id == listed.id
+    and row.name == listed.name
+    and row.first_year == listed.first_year
+    and row.last_year == listed.last_year
 }
 
 // `finds` are by the id of their phase.
 pub fn of_fragments(phases: [Phase], types: [PotteryType], finds: Map<Int?, List<Tally>>) -> Table {
-  claim is_laid_out(result, phases, types)
+  claim is_laid_out(result, :fragments, phases, types)
 
   // A cell has the fragments of its type in its phase, and a row's total has those in the whole
   // dig.
@@ -70,7 +80,7 @@ pub fn of_fragments(phases: [Phase], types: [PotteryType], finds: Map<Int?, List
 
 // A vessel may be in several phases, so the whole dig's are counted afresh and not added up.
 pub fn of_vessels(phases: [Phase], types: [PotteryType], pieces: Map<Int?, List<Piece>>) -> Table {
-  claim is_laid_out(result, phases, types)
+  claim is_laid_out(result, :vessels, phases, types)
 
   // A vessel counts once in its cell, however many of the phase's layers it's in, and once in its
   // row's total.
@@ -97,13 +107,8 @@ pub fn of_vessels(phases: [Phase], types: [PotteryType], pieces: Map<Int?, List<
   claim result.total == vessel_count(pieces.values().flat_map(in_phase => in_phase))
 
   by_phase = tally_each_phase(pieces)
-  tabulate(
-    :vessels,
-    phases,
-    types,
-    by_phase,
-    dating.tally_vessels(pieces.values().flat_map(in_phase => in_phase)),
-  )
+  in_all = dating.tally_vessels(pieces.values().flat_map(in_phase => in_phase))
+  tabulate(:vessels, phases, types, by_phase, in_all)
 }
 
 fn tally_each_phase(pieces: Map<Int?, List<Piece>>) -> Map<Int?, List<Tally>> {
@@ -135,7 +140,7 @@ fn tabulate(
   by_phase: Map<Int?, List<Tally>>,
   in_all: [Tally],
 ) -> Table {
-  claim is_laid_out(result, phases, types)
+  claim is_laid_out(result, unit, phases, types)
   claim every row in result.rows {
     every at, column in result.columns {
       row.counts[at] == count_of_type(by_phase.get(column.phase_id) else [], row.type_id)
