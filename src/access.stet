@@ -111,6 +111,9 @@ pub fn layers(_: Member) -> sql.Rows<Layers> { Layers.rows().read_only() }
 // A write through these rows fails with 403 if it changes a layer's phase, or gives a new layer
 // one. The subquery sees the table as it was before the write.
 pub fn layers_to_change(_: Cataloger) -> sql.Writable<Layers, sql.Everyone> {
+  // A test can't make a Cataloger, so it tries the helper, and this ties the two together.
+  claim any layers_in_their_phases() returned rows { identical(rows, result) }
+
   layers_in_their_phases()
 }
 
