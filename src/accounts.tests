@@ -28,3 +28,12 @@ test "a token stops working once it's replaced, or its account is deleted" {
     expect dee.get("/accounts").status() == 401 and dan.get("/accounts").status() == 401
   })
 }
+
+test "deleting an account, or replacing its token, leaves the others signed in" {
+  with_server(() => {
+    team = ["ann", "bo", "cy", "di"].map(name => add_member(name, "researcher"))
+    expect director().delete("/accounts/2").status() == 204
+    expect director().post("/accounts/3/token", "").status() == 201
+    expect team.map(member => member.get("/types").status()) == [200, 401, 401, 200]
+  })
+}

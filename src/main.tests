@@ -1,5 +1,5 @@
 // Tests of the server as a whole. The first two find each route by themselves, including new ones.
-import keys
+import keys { FakeKeys }
 import server/access_test { Customer }
 import server/request_search
 import server/scenarios { kill, start }
@@ -64,5 +64,14 @@ test "the records outlast a restart" {
     kill()
     start([])
     expect director().get("/dates/phases/1").body == before
+  })
+}
+
+test "the server won't start with an admin's token that could be guessed"
+    with Keys, keys.KeyChecks =
+      FakeKeys.with_keys([("DATABASE_URL", "".bytes), ("ADMIN_TOKEN", "15 bytes is few".bytes)]) {
+  test_db.run(main, database.Migrations.steps, autostart: false, () => {
+    refused = scenarios.run_command("")
+    expect refused.exit_code == 2 and refused.stderr.contains("under 16 bytes")
   })
 }

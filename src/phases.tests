@@ -14,6 +14,9 @@ test "the director adds, revises and deletes a phase" {
     expect rae.get("/phases").json_at("items")
       == `[{"id":1,"name":"Tenancy","first_year":1720,"last_year":1720}]`
 
+    expect director().patch("/phases/{id}", `{"name":"Ruin"}`).status() == 200
+    expect rae.get("/dates/phases/{id}").text_at("name") == "Ruin"
+
     expect director().delete("/phases/{id}").status() == 204
     expect rae.get("/phases").int_at("items.size") == 0
   })

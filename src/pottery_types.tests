@@ -50,3 +50,19 @@ test "the director revises a type's years, takes them away, and deletes it" {
     expect rae.get("/types").int_at("items.size") == 0
   })
 }
+
+test "a type is renamed, and its name and years have their limits" {
+  with_server(() => {
+    id = dig.add_type("Creamware", -20_000, 9999)
+    longest = "é".repeat(200)
+    renamed = director().patch("/types/{id}", json.object().put("name", longest).finish())
+    expect renamed.text_at("name") == longest
+    for (body, field) in [
+      (json.object().put("name", "{longest}e").finish(), "name"),
+      (`{"first_year":-20001}`, "first_year"),
+      (`{"last_year":10000}`, "last_year"),
+    ] {
+      expect director().patch("/types/{id}", body).text_at("field") == field
+    }
+  })
+}

@@ -47,6 +47,12 @@ test "a vessel is made of different finds of one type" {
   })
 }
 
+// test/large-dig.py records a vessel of the largest size.
+test "a vessel has at most 1,000 pieces" {
+  pieces = List.filled_by(1001, at => Piece { find_id: at + 1, fragments: 1 })
+  expect are_pieces(pieces[..1000]) and not are_pieces(pieces)
+}
+
 test "vessels never hold more fragments than were counted" {
   with_server(() => {
     dig.add_farmstead()
