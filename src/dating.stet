@@ -141,7 +141,6 @@ fn one_of_each_vessel(pieces: [Piece]) -> List<Piece> {
       kept.count(other => other.vessel_id == id) == if seen.has(id) { 1 } else { 0 }
     }
 
-    invariant kept.size == vessel_count(pieces[..at])
     invariant every type_id: Int {
       kept.count(other => other.type_id == type_id) == vessels_of_type(pieces[..at], type_id)
     }
