@@ -33,7 +33,8 @@
 
 - One server and its database hold one dig.
 - A name has 1 to 200 printable characters, with no space at either end. Apart from accounts, two
-  records of one kind can't share a name, even in different case.
+  records of one kind can't share a name, even in different case. Beyond ASCII, case follows the
+  database's locale, so a database in the plain C locale takes "É" and "é" for different letters.
 - A year is from -20000 to 9999, and a span includes both ends. A type has both years or neither.
 - A mean date that's halfway between two tenths goes to the later one.
 - A find has 1 to 1,000,000 fragments. A layer may have several finds of one type, which add up. So

@@ -54,6 +54,7 @@ Anyone who's signed in can read everything but the accounts.
 - `POST /accounts/:id/token` gives an account a new bearer token, which ends its last one.
 - A list has up to 200 `items`. If it has a `next`, pass that as `?after=` for the following page.
 - Send an `Idempotency-Key` header with a write, and a retry within a day won't be counted twice.
+  Only a request for a token runs again, since a token isn't stored.
 - A refusal has an `error` that says why, and a `field` if one is at fault.
 
 ## Reports
@@ -68,17 +69,36 @@ NOTES.md has the choices that were made where the brief is silent.
 
 ## What's proved, and what's tested
 
-Proved, for any finds that the functions in src/dating.stet and src/phasing.stet are given:
+**Proved,** for any finds that the functions in src/dating.stet, src/phasing.stet and
+src/tabulation.stet are given, whenever they return an answer:
 - The earliest date is the latest starting year among the datable finds that aren't intrusive.
 - The mean date is the count-weighted mean of the types' middle years, to the nearest tenth, and
   never falls outside the years in which they were made.
 - An undated type counts in the total, and moves neither date.
-- Each vessel is counted once, under its own type, however many pieces it has.
-- Finds disagree with a phase in just the two cases above.
+- Each vessel is counted once, however many pieces it has, under the type of its first piece.
+- Finds disagree with a phase in just the two cases above. A flag names the type of each find that
+  shows the problem and no other, and always names at least one.
+- The table has a row for each type that it's given, dated or not, and a column for each phase. A
+  cell has the fragments of its type in its phase, or else counts each of those vessels once. The
+  totals of the rows, the columns and the whole dig count in the same way, undated types included.
+- The rows of the table of fragments add up to its total, if each type is listed once.
 
-The database checks on every write that vessels hold no more fragments than were counted, that a
-vessel is of one type, and that no record is deleted while another needs it.
+The proofs begin with rows that have been read, and end before the reply is written. So which finds
+belong to a deposit or a column, and which phase a layer is compared with, are only tested.
 
-The rest is only tested. That includes reading the right finds for each deposit, adding up the
-table, and writing the replies, which are compared with a plain model on generated digs. It also
-includes the types that a flag names, the roles, retries, and writes that race.
+**Checked on every write,** by the database:
+- Vessels hold no more fragments than were counted, and a vessel's pieces are all of one type.
+- No record is deleted while another needs it.
+- A write that's made with a cataloger's access to layers can't set or change a layer's phase. It's
+  proved that `access.layers_to_change` asks for this check, and tested that the check works.
+
+**Only tested:**
+- Storing the records, reading them for each report, the table's order, and the replies. Generated
+  digs are entered, and then corrected, moved, regrouped and deleted. After each step, the dates,
+  the flags and both tables are compared with a plain model.
+- The roles. Every route is tried as each role, while the test watches the tables that the role
+  mustn't change, and each layer's phase.
+- Retries. Every route that writes is sent twice under one key, and a test fails if a new one is
+  left out. Crashes and faults in the middle of a write are only tried for a new vessel, and a lost
+  reply for a new find.
+- Writes that race, for the few pairs in the tests, and in only some of their orders.
