@@ -1,6 +1,7 @@
 import keys
+import tasks
 import server/scenarios
-import ./dig { add_member, director, server_keys, with_server }
+import ./dig { add_member, director, server_keys, with_server, with_token }
 
 with scenarios
 with Keys, keys.KeyChecks = server_keys()
@@ -35,5 +36,19 @@ test "deleting an account, or replacing its token, leaves the others signed in" 
     expect director().delete("/accounts/2").status() == 204
     expect director().post("/accounts/3/token", "").status() == 201
     expect team.map(member => member.get("/types").status()) == [200, 401, 401, 200]
+  })
+}
+
+test "a stolen token that has been replaced can't get the next one by a request that it held open" {
+  with_server(() => {
+    thief = add_member("dee", "director").with_slow_body(1s)
+    replies = tasks.map_index(2, i => {
+      if i == 0 { return thief.post("/accounts/1/token", `{    }`) }
+      scenarios.wait(200ms)
+      director().post("/accounts/1/token", "")
+    })
+
+    expect replies[0].status() == 401
+    expect with_token("dee", replies[1].text_at("token")).get("/accounts").status() == 200
   })
 }
