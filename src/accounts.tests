@@ -2,6 +2,7 @@ import keys
 import tasks
 import server/scenarios
 import ./dig { add_member, director, server_keys, with_server, with_token }
+import ./writes
 
 with scenarios
 with Keys, keys.KeyChecks = server_keys()
@@ -50,5 +51,28 @@ test "a stolen token that has been replaced can't get the next one by a request 
 
     expect replies[0].status() == 401
     expect with_token("dee", replies[1].text_at("token")).get("/accounts").status() == 200
+  })
+}
+
+test "no write is saved if its token ends while its body is arriving" {
+  with_server(() => {
+    writes.set_up()
+    dee = add_member("dee", "director").with_slow_body(1s)
+    write = each(writes.all())
+    (method, path) = each(("DELETE", "/accounts/2"), ("POST", "/accounts/2/token"))
+    outcomes = tasks.map_index(2, i => {
+      reply = if i == 0 {
+        dee.call(write.method, write.path(), if write.body == "" { `{    }` } else { write.body })
+      } else {
+        scenarios.wait(200ms)
+        director().call(method, path, "")
+      }
+
+      (reply.status(), writes.records())
+    })
+
+    [(status, at_the_end), (revoked, once_revoked)] = outcomes else panic("there are two tasks")
+    expect 200 <= revoked < 300
+    expect status == 401 and at_the_end == once_revoked
   })
 }
