@@ -28,6 +28,8 @@
    finds can't be deleted, and vessels never hold more fragments than were counted.
 7. Only the director changes types and phases, or says which phase a layer is in. Researchers change
    nothing.
+8. A token that has been replaced, or whose account has been deleted, changes nothing more, even by
+   a request that was already being sent.
 
 ## Other rules
 

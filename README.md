@@ -98,6 +98,8 @@ belong to a deposit or a column, and which phase a layer is compared with, are o
   the flags and both tables are compared with a plain model.
 - The roles. Every route is tried as each role, while the test watches the tables that the role
   mustn't change, and each layer's phase.
+- Ending a token. Each write checks its token again in its own transaction. Every route that writes
+  is held open while its token is replaced or its account is deleted, and has to change nothing.
 - Retries. Every route that writes is sent twice under one key, and a test fails if a new one is
   left out. Crashes and faults in the middle of a write are only tried for a new vessel, and a lost
   reply for a new find.

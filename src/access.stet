@@ -1,10 +1,12 @@
 // Who is calling, and which tables they may change. A statement takes each table from one of these
 // functions, so a handler can't write without a caller who has the role for it.
 
+import error
 import json { Json }
 import keys
 import sql { Row }
 import server/auth
+import server/db { Tx }
 import server/http { SignedIn, Staff }
 import server/row_ids
 import server/tables
@@ -17,31 +19,61 @@ pub type Role = researcher | cataloger | director
 pub Role is Json
 pub Role is Row
 
-// A type can only take the rank as a plain number.
-const cataloger_rank = 1
-expect cataloger_rank == Int(Role.cataloger)
+// Who signed in, and by which stored token. The admin's token isn't stored.
+pub type Bearer { account_id: Text, token_hash: [u8; 32]? }
 
 // Each of these lets in the higher roles too.
-pub type Member = SignedIn<Text>
-pub type Cataloger = verbs.HasRole<Text, cataloger_rank>
-pub type Director = Staff<Text>
+pub type Member = SignedIn<Bearer>
+pub check Cataloger { pub caller: Member }
+pub check Director { staff: Staff<Bearer> }
+
+pub Cataloger is verbs.Caller<Bearer> {
+  checks = ["token"]
+  role = Int(Role.cataloger)
+  fn admit(take by: Member, _given: (), edit tx: Tx) -> Cataloger {
+    check_token(by, edit tx)
+    Cataloger { caller: by }
+  }
+}
+
+pub Director is verbs.Caller<Bearer> {
+  checks = ["token"]
+  fn admit(take by: Staff<Bearer>, _given: (), edit tx: Tx) -> Director {
+    check_token(http.caller_of_staff(by), edit tx)
+    Director { staff: by }
+  }
+}
+
+// A caller signs in before their request's body has arrived, and their token may end meanwhile. So
+// whoever may write is checked again, in the same transaction as the write.
+fn check_token(member: Member, edit tx: Tx) {
+  hash = member.id.token_hash else return
+  own = Accounts.readable(member.owner())
+  if tx.one<Int>("select id from {own} where token_hash = {hash}") is none { fail error.new(401) }
+}
 
 data TokenOwner is Row { id: Int, role: Role }
 
 // The admin's token is a setting, and signs in as a director. Every other is stored, as its hash.
-pub fn sign_in(request: http.SignInRequest, admin_token: keys.Key) -> auth.SignIn<Text> {
+pub fn sign_in(request: http.SignInRequest, admin_token: keys.Key) -> auth.SignIn<Bearer> {
   proof = auth.verify_key("ADMIN_TOKEN", request.bearer(), admin_token) catch e {
     return auth.key_unavailable(e)
   }
 
   if proof is not none {
-    return auth.by_proof_lookup(proof, _ => :found("admin", Int(Role.director)))
+    return auth.by_proof_lookup_with_id(proof, _ => find_admin(), bearer => bearer.account_id)
   }
 
-  auth.by_hash(request.bearer(), hash => {
-    owner = Accounts.whole().find_by_token<TokenOwner>("token_hash", hash) else return :unknown
-    :found("{owner.id}", Int(owner.role))
-  })
+  auth.by_hash_with_id(request.bearer(), hash => find_account(hash), bearer => bearer.account_id)
+}
+
+fn find_admin() -> auth.LookupResult<Bearer> {
+  :found(Bearer { account_id: "admin", token_hash: none }, Int(Role.director))
+}
+
+fn find_account(token_hash: [u8; 32]) -> auth.LookupResult<Bearer> {
+  owner = Accounts.whole().find_by_token<TokenOwner>("token_hash", token_hash) else return :unknown
+  :found(Bearer { account_id: "{owner.id}", token_hash }, Int(owner.role))
 }
 
 // ## Accounts
@@ -59,7 +91,7 @@ pub Accounts is row_ids.Table {
 }
 
 pub fn accounts(director: Director) -> sql.Writable<Accounts, sql.Everyone> {
-  Accounts.whole().for_staff(director)
+  Accounts.whole().for_staff(director.staff)
 }
 
 // ## The dig's records

@@ -6,14 +6,14 @@ import sql { Row }
 import server/db { Page, Tx }
 import server/http
 import server/verbs { Verbs }
-import ./access { Member }
+import ./access { Bearer, Member }
 import ./assemblages { Kind }
 import ./dating { Summary }
 import ./flags { Flag }
 import ./paging { Paging }
 import ./years { Year }
 
-pub fn add_routes(edit router: http.Router<Text>) {
+pub fn add_routes(edit router: http.Router<Bearer>) {
   router.query("GET /dates/:kind", list_dates)
   router.query("GET /dates/:kind/:id", show_dates)
 }

@@ -8,10 +8,10 @@ import server/http { Created }
 import server/row
 import server/row_ids { Id }
 import server/verbs { Verbs }
-import ./access { Cataloger, Finds, Member }
+import ./access { Bearer, Cataloger, Finds, Member }
 import ./paging { Paging }
 
-pub fn add_routes(edit router: http.Router<Text>) {
+pub fn add_routes(edit router: http.Router<Bearer>) {
   router.read("GET /finds", list_finds)
   router.change("POST /finds", add_find)
   router.change("PATCH /finds/:id", change_find)

@@ -4,12 +4,12 @@ import sql { Row }
 import server/db { Tx }
 import server/http
 import server/verbs { Verbs }
-import ./access { Layers, Member }
+import ./access { Bearer, Layers, Member }
 import ./assemblages { Kind }
 import ./phasing { Problem }
 import ./years { Year, Years }
 
-pub fn add_routes(edit router: http.Router<Text>) { router.query("GET /flags", list_flags) }
+pub fn add_routes(edit router: http.Router<Bearer>) { router.query("GET /flags", list_flags) }
 
 pub data Flag {
   layer_id: Int,

@@ -7,11 +7,11 @@ import server/http { Created }
 import server/row
 import server/row_ids { Id }
 import server/verbs { Verbs }
-import ./access { Cataloger, Director, Layers, Member }
+import ./access { Bearer, Cataloger, Director, Layers, Member }
 import ./names { Name }
 import ./paging { Paging }
 
-pub fn add_routes(edit router: http.Router<Text>) {
+pub fn add_routes(edit router: http.Router<Bearer>) {
   router.read("GET /layers", list_layers)
   router.change("POST /layers", add_layer)
   router.change("PATCH /layers/:id", change_layer)

@@ -9,7 +9,7 @@ import system
 import server/config
 import server/db { Db }
 import server/http
-import ./access { Role }
+import ./access { Bearer, Role }
 import ./accounts
 import ./conflicts
 import ./database
@@ -23,7 +23,7 @@ import ./pottery_types
 import ./type_table
 import ./vessels
 
-fn add_routes(edit router: http.Router<Text>) {
+fn add_routes(edit router: http.Router<Bearer>) {
   pottery_types.add_routes(edit router)
   accounts.add_routes(edit router)
   phases.add_routes(edit router)

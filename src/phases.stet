@@ -7,12 +7,12 @@ import server/http { Created }
 import server/row
 import server/row_ids { Id }
 import server/verbs { Verbs }
-import ./access { Director, Member, Phases }
+import ./access { Bearer, Director, Member, Phases }
 import ./names { Name }
 import ./paging { Paging }
 import ./years { Year }
 
-pub fn add_routes(edit router: http.Router<Text>) {
+pub fn add_routes(edit router: http.Router<Bearer>) {
   router.read("GET /phases", list_phases)
   router.change("POST /phases", add_phase)
   router.change("PATCH /phases/:id", change_phase)

@@ -7,11 +7,11 @@ import server/http { Created }
 import server/row
 import server/row_ids { Id }
 import server/verbs { Verbs }
-import ./access { Cataloger, Member, Pits }
+import ./access { Bearer, Cataloger, Member, Pits }
 import ./names { Name }
 import ./paging { Paging }
 
-pub fn add_routes(edit router: http.Router<Text>) {
+pub fn add_routes(edit router: http.Router<Bearer>) {
   router.read("GET /pits", list_pits)
   router.change("POST /pits", add_pit)
   router.change("PATCH /pits/:id", rename_pit)

@@ -7,12 +7,12 @@ import server/http { Created }
 import server/row
 import server/row_ids { Id }
 import server/verbs { Verbs }
-import ./access { Director, Member, Types }
+import ./access { Bearer, Director, Member, Types }
 import ./names { Name }
 import ./paging { Paging }
 import ./years { Year }
 
-pub fn add_routes(edit router: http.Router<Text>) {
+pub fn add_routes(edit router: http.Router<Bearer>) {
   router.read("GET /types", list_types)
   router.change("POST /types", add_type)
   router.change("PATCH /types/:id", change_type)

@@ -2,11 +2,11 @@
 import server/db { Tx }
 import server/http
 import server/verbs { Verbs }
-import ./access { Member }
+import ./access { Bearer, Member }
 import ./assemblages
 import ./tabulation { Phase, PotteryType, Table, Unit }
 
-pub fn add_routes(edit router: http.Router<Text>) {
+pub fn add_routes(edit router: http.Router<Bearer>) {
   router.query("GET /tables/type-by-phase", show_table)
 }
 

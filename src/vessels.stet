@@ -8,12 +8,12 @@ import server/http { Created }
 import server/row
 import server/row_ids { Id }
 import server/verbs { Verbs }
-import ./access { Cataloger, Member, Vessels }
+import ./access { Bearer, Cataloger, Member, Vessels }
 import ./finds { Fragments }
 import ./names { Name }
 import ./paging { Paging }
 
-pub fn add_routes(edit router: http.Router<Text>) {
+pub fn add_routes(edit router: http.Router<Bearer>) {
   router.read("GET /vessels", list_vessels)
   router.change("POST /vessels", add_vessel)
   router.change("PUT /vessels/:id", replace_vessel)
