@@ -1,0 +1,83 @@
+import json
+import keys
+import server/scenarios { Reply }
+import ./dig { director, server_keys, with_server }
+
+with scenarios
+with Keys, keys.KeyChecks = server_keys()
+
+// The records whose names have to differ. `fields` are the others that one needs in the farmstead.
+table Kind | rename_by: Str | fields: Str {
+  types    | "PATCH"        | ""
+  phases   | "PATCH"        | `,"first_year":1700,"last_year":1750`
+  pits     | "PATCH"        | ""
+  layers   | "PATCH"        | ""
+  vessels  | "PUT"          | `,"pieces":[{"find_id":6,"fragments":1}]`
+}
+
+fn Kind.body(self, name: Str) -> Text { "\{\"name\":{json.quote(name)}{@fields}}" }
+fn Kind.add(self, name: Str) -> Reply { director().post("/{@name}", @body(name)) }
+
+fn Kind.rename(self, id: Int, name: Str) -> Reply {
+  director().call(@rename_by, "/{@name}/{id}", @body(name))
+}
+
+// Every character of some sort that a name may have in it.
+fn allowed(is_wanted: fn(Char) -> Bool) -> List<Char> {
+  var chars = List<Char>()
+  for code in 0..0x110000 {
+    char = Char.of(u32(code)) else continue
+    if is_wanted(char) and not char.is_unsafe_to_print() { chars.push(char) }
+  }
+
+  chars
+}
+
+// Between them, these have each character that doesn't show.
+fn invisible_texts() -> List<Text> {
+  var texts = List<Text>()
+  for chunk in allowed(char => unicode.is_default_ignorable(char)).chunks(180) {
+    texts.push(chunk.map(char => "{char}").join(""))
+  }
+
+  texts
+}
+
+// Other ways to write "Faïence bleue".
+fn look_alikes() -> List<Text> {
+  var names: List<Text> = ["FAÏENCE BLEUE", "Fai\u{308}ence bleue", "Faïence  bleue"]
+  for space in allowed(char => char.is_space()) { names.push("Faïence{space}bleue") }
+  for hidden in invisible_texts() { names.push("Fai{hidden}\u{308}ence bleue") }
+  names + ["\u{feff}Faïence bleue \u{200b}", "Faïence \u{200b} bleue"]
+}
+
+test "no record is added or renamed to look like another of its kind" {
+  with_server(() => {
+    dig.add_farmstead()
+    kind = each(Kind.all)
+    (first, second) = (dig.created_id(kind.add("Faïence bleue")), dig.created_id(kind.add("Other")))
+    for name in look_alikes() {
+      for reply in [kind.add(name), kind.rename(second, name)] {
+        expect reply.status() == 409 and reply.text_at("error") == "That name is taken."
+      }
+
+      expect kind.rename(first, name).text_at("name") == name
+    }
+  })
+}
+
+test "names that look different are all accepted, and kept as they were typed" {
+  with_server(() => {
+    dig.add_farmstead()
+    kind = each(Kind.all)
+    for name in ["Faïence", "Faience", "F 12", "F12", "F1²", "F-12", "青花", "کاسه\u{200c}ها"] {
+      expect kind.add(name).text_at("name") == name
+    }
+  })
+}
+
+test "a name has something to see" {
+  for hidden in invisible_texts() {
+    expect not is_name(hidden) and not is_name("{hidden} \u{200b}") and is_name("{hidden}a")
+  }
+}
