@@ -34,9 +34,12 @@
 ## Other rules
 
 - One server and its database hold one dig.
-- A name has 1 to 200 printable characters, with no space at either end. Apart from accounts, two
-  records of one kind can't share a name, even in different case. Beyond ASCII, case follows the
-  database's locale, so a database in the plain C locale takes "É" and "é" for different letters.
+- A name has 1 to 200 printable characters, at least one of which shows, and no space at either end.
+  It's kept as it was typed. Apart from accounts, two records of one kind can't have names that
+  differ only in case, in invisible characters, in the kind or number of spaces in a gap, or in how
+  an accent was typed. Letters of different alphabets count as different, even if they look alike.
+- If an older database has such names, the upgrade keeps each record and adds its id to the later or
+  blank name, as in "12 A (#7)". It first cuts that name to 175 characters.
 - A year is from -20000 to 9999, and a span includes both ends. A type has both years or neither.
 - A mean date that's halfway between two tenths goes to the later one.
 - A find has 1 to 1,000,000 fragments. A layer may have several finds of one type, which add up. So

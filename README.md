@@ -2,11 +2,12 @@
 
 An HTTP service for one excavation. It turns counts of pottery fragments into dates for layers, pits
 and phases, flags the deposits whose finds disagree with their phase, and makes type-by-phase tables
-of fragments or of rejoined vessels. It keeps its data in Postgres 14 or later.
+of fragments or of rejoined vessels. It keeps its data in Postgres 14 or later, built with ICU as the
+usual packages are.
 
 ## Running it
 
-`stet build` writes the server to tmp/main. Give it an empty database, and it makes its own tables.
+`stet build` writes the server to tmp/main. Give it an empty UTF8 database, and it makes its tables.
 
     export DATABASE_URL=postgres://localhost/dig ADMIN_TOKEN=$(openssl rand -hex 16)
     tmp/main &
@@ -89,6 +90,7 @@ belong to a deposit or a column, and which phase a layer is compared with, are o
 **Checked on every write,** by the database:
 - Vessels hold no more fragments than were counted, and a vessel's pieces are all of one type.
 - No record is deleted while another needs it.
+- Two records of one kind, apart from accounts, never share a name (NOTES.md says which count as one).
 - A write that's made with a cataloger's access to layers can't set or change a layer's phase. It's
   proved that `access.layers_to_change` asks for this check, and tested that the check works.
 

@@ -107,5 +107,42 @@ pub Migrations is db.Schema {
       "fragments >= (select coalesce(sum(fragments), 0) from piece where find_id = find.id)",
       message: "Vessels would hold more of a find's fragments than were counted.",
     ),
+    // Names that look the same have the same key. It drops the characters that don't show, makes
+    // each run of spaces one, and ignores case and how an accent was typed, whatever the locale.
+    db.step(
+      "create_name_key",
+      """
+        create function name_key(name text) returns text language sql immutable
+        return normalize(lower(btrim(regexp_replace(
+          regexp_replace(name,
+            '[\\u00ad\\u034f\\u061c\\u115f\\u1160\\u17b4\\u17b5\\u180b-\\u180f\\u200b-\\u200f'
+              || '\\u202a-\\u202e\\u2060-\\u206f\\u3164\\ufe00-\\ufe0f\\ufeff\\uffa0\\ufff0-\\ufff8'
+              || '\\U0001bca0-\\U0001bca3\\U0001d173-\\U0001d17a\\U000e0000-\\U000e0fff]',
+            '', 'g'),
+          '[ \\u00a0\\u1680\\u2000-\\u200a\\u202f\\u205f\\u3000]+', ' ', 'g'
+        )) collate "und-x-icu"), nfc)
+        """,
+    ),
+    // A stored name that's blank, or looks like an earlier record's, gets its id to tell it apart.
+    db.step(
+      "index_names_by_key",
+      """
+        update account set name = left(name, 175) || ' (#' || id || ')' where name_key(name) = '';
+        do $$ declare kind text; index_name text; begin
+          for kind, index_name in values
+            ('pottery_type', 'type_name'), ('phase', 'phase_name'), ('pit', 'pit_name'),
+            ('layer', 'layer_name'), ('vessel', 'vessel_name')
+          loop
+            execute format($each$
+              drop index %2$I;
+              update %1$I set name = left(name, 175) || ' (#' || id || ')'
+              where name_key(name) = ''
+                or id in (select id from %1$I except select min(id) from %1$I group by name_key(name));
+              create unique index %2$I on %1$I (name_key(name))
+            $each$, kind, index_name);
+          end loop;
+        end $$
+        """,
+    ),
   ]
 }
