@@ -18,3 +18,10 @@ test "a cataloger adds, renames and deletes a pit" {
     expect cal.patch("/pits/{id}", `{"name":"Well"}`).status() == 404
   })
 }
+
+test "a patch that leaves out a pit's name keeps it" {
+  with_server(() => {
+    id = dig.add_pit("Well")
+    expect dig.director().patch("/pits/{id}", `{}`).body == `{"id":1,"name":"Well"}`
+  })
+}
