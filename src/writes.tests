@@ -71,3 +71,14 @@ test "every route that writes is listed here" {
     expect scenarios.served_routes().filter(route => route.0 != "GET").sorted() == tried.sorted()
   })
 }
+
+test "every PATCH keeps the fields that it isn't sent" {
+  with_server(() => {
+    set_up()
+    before = records()
+    for write in all().filter(listed => listed.method == "PATCH") {
+      expect director().patch(write.path(), `{}`).status() == 200
+      expect records() == before
+    }
+  })
+}
