@@ -14,11 +14,11 @@ import ./paging { Paging }
 pub fn add_routes(edit router: http.Router<Bearer>) {
   router.read("GET /pits", list_pits)
   router.change("POST /pits", add_pit)
-  router.change("PATCH /pits/:id", rename_pit)
+  router.change("PATCH /pits/:id", change_pit)
   router.change("DELETE /pits/:id", delete_pit)
 }
 
-data Details is Json { name: Name }
+data Details is Json, Row { name: Name }
 data Pit is Json, Row { id: Id<Pits>, name: Name }
 
 fn list_pits(member: Member, paging: Paging) -> Page<Pit> {
@@ -35,11 +35,11 @@ fn add_pit(cataloger: Cataloger, edit tx: Tx, new: Details) -> Created<Pit> {
   )
 }
 
-fn rename_pit(cataloger: Cataloger, edit tx: Tx, id: Int, new: Details) -> Pit {
-  error.found(
-    tx.execute_one<Pit>(
-      "update {access.pits_to_change(cataloger)} set name = {new.name} where id = {id} returning *"
-    )
+fn change_pit(cataloger: Cataloger, edit tx: Tx, id: Int, patch: http.Patch<Details>) -> Pit {
+  pits = access.pits_to_change(cataloger)
+  new = patch.applied_to(error.found(tx.one<Details>("select * from {pits} where id = {id}")))
+  row.required(
+    tx.execute_one<Pit>("update {pits} set name = {new.name} where id = {id} returning *")
   )
 }
 
