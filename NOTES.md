@@ -15,6 +15,16 @@
    of the counts and the mean. They still set the earliest date, which is the same either way.
 5. **What of a vessel whose layers are in different phases?** Here it counts once in each, and once
    in the total for the whole dig. So a row of the vessel table can add up to more than its total.
+6. **May a cataloger delete a layer that the director has put in a phase?** Here they may, once it has
+   no finds. So by moving its finds to a new layer, which then takes its name, they can leave "12A"
+   with no phase and no flag, and nothing tells the director. The alternative is to refuse the
+   delete, though moving the finds would still clear the flag.
+7. **Should what one account stores be limited?** Here it isn't, since the team is trusted. Reports
+   are worked out afresh, so a cataloger's runaway script could slow them for everyone.
+8. **Should a restored backup end all tokens?** Here it doesn't, so accounts and tokens that were
+   ended after the backup work again until the director ends them once more.
+9. **Should `/healthz` fail while the database is down?** Here it only says that the server is
+   running, and gives 200 while the other routes give 503.
 
 ## Rules that must always hold
 
@@ -48,6 +58,5 @@
   changes no count of fragments.
 - A find that's in a vessel can't be deleted or given another type until it's taken out of the vessel.
 - A layer is in at most one pit and one phase. A layer with no phase is never flagged.
-- A cataloger may delete a layer that has no finds, even one that the director has put in a phase.
 - Phases may overlap, and one with no layers still has a column in the table.
 - The admin's token has no account, so deleting every account doesn't lock the director out.

@@ -84,15 +84,18 @@ src/tabulation.stet are given, whenever they return an answer:
   totals of the rows, the columns and the whole dig count in the same way, undated types included.
 - The rows of the table of fragments add up to its total, if each type is listed once.
 
-The proofs begin with rows that have been read, and end before the reply is written. So which finds
-belong to a deposit or a column, and which phase a layer is compared with, are only tested.
+The proofs begin with the counts that those functions are handed, and end before the reply is
+written. So these are only tested: which finds belong to a deposit or a column, that each is handed
+over with its own count, years and intrusive mark, which phase a layer is compared with, and that a
+flag names no type twice.
 
 **Checked on every write,** by the database:
 - Vessels hold no more fragments than were counted, and a vessel's pieces are all of one type.
 - No record is deleted while another needs it.
 - Two records of one kind, apart from accounts, never share a name (NOTES.md says which count as one).
 - A write that's made with a cataloger's access to layers can't set or change a layer's phase. It's
-  proved that `access.layers_to_change` asks for this check, and tested that the check works.
+  proved that `access.layers_to_change` asks for this check, and tested that the check works. It
+  doesn't stop a cataloger from deleting an empty layer that's in a phase.
 
 **Only tested:**
 - Storing the records, reading them for each report, the table's order, and the replies. Generated
