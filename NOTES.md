@@ -2,27 +2,10 @@
 
 ## Open questions about the spec
 
-1. **When do finds "disagree" with a phase?** The spec doesn't say, and gives a phase no years. Here
-   the director gives each phase a first and a last year. A layer is flagged if its earliest date is
-   after the last, or if all of its datable types had stopped being made before the first. Intrusive
-   finds are ignored in both. The mean date raises no flag, since a type that was made for centuries
-   can pull it out of the right phase.
-2. **Do intrusive finds count in the mean date?** The spec excludes them only from the earliest
-   date, so here they count in the mean and in totals. Many archaeologists would leave them out.
-3. **What is a pit?** Fragments are counted by layer, so here a pit is the group of layers that fill
-   it. Those may be in different phases, and a pit is flagged when one of them is.
-4. **When vessels are counted, what becomes of fragments that are in none?** Here they're left out
-   of the counts and the mean. They still set the earliest date, which is the same either way.
-5. **What of a vessel whose layers are in different phases?** Here it counts once in each, and once
-   in the total for the whole dig. So a row of the vessel table can add up to more than its total.
 6. **May a cataloger delete a layer that the director has put in a phase?** Here they may, once it has
    no finds. So by moving its finds to a new layer, which then takes its name, they can leave "12A"
    with no phase and no flag, and nothing tells the director. The alternative is to refuse the
    delete, though moving the finds would still clear the flag.
-7. **Should what one account stores be limited?** Here it isn't, since the team is trusted. Reports
-   are worked out afresh, so a cataloger's runaway script could slow them for everyone.
-8. **Should a restored backup end all tokens?** Here it doesn't, so accounts and tokens that were
-   ended after the backup work again until the director ends them once more.
 9. **Should `/healthz` fail while the database is down?** Here it only says that the server is
    running, and gives 200 while the other routes give 503.
 
@@ -30,9 +13,12 @@
 
 1. A deposit's earliest date is the latest starting year among its datable finds. A find that's
    marked as intrusive never moves it.
-2. The mean date is the middle year of each type's manufacture, weighted by its count.
+2. The mean date is the middle year of each type's manufacture, weighted by its count. Intrusive
+   finds count in it and in totals, but never move a figure in `without_intrusive`, even as a piece
+   of a vessel.
 3. Undated types appear in totals, but never move a date.
-4. A vessel counts once in a layer, a pit or a phase, however many layers it's spread over.
+4. A vessel counts once in a layer, a pit or a phase, however many layers it's spread over, and at
+   most once in its `without_intrusive`.
 5. A layer is flagged when its finds disagree with its phase, and only then.
 6. No count is lost or used twice: a retry under the same key adds nothing, a type or a layer with
    finds can't be deleted, and vessels never hold more fragments than were counted.
@@ -51,6 +37,17 @@
 - If an older database has such names, the upgrade keeps each record and adds its id to the later or
   blank name, as in "12 A (#7)". It first cuts that name to 175 characters.
 - A year is from -20000 to 9999, and a span includes both ends. A type has both years or neither.
+- A layer's finds disagree with its phase if its earliest date is after the phase's last year, or if
+  all of its datable types had stopped being made before the first. Intrusive finds are ignored in
+  both. The mean date raises no flag.
+- A pit is the group of layers that fill it. Those may be in different phases, and a pit is flagged
+  when one of them is.
+- When vessels are counted, fragments that are in none are left out of the counts and the mean. They
+  still set the earliest date, which is the same either way.
+- A vessel whose layers are in different phases counts once in each, and once in the total for the
+  whole dig. So a row of the vessel table can add up to more than its total.
+- In `without_intrusive`, a vessel counts if one of its pieces in that deposit or column is from a
+  find that isn't intrusive. Its pieces elsewhere, and their order, make no difference.
 - A mean date that's halfway between two tenths goes to the later one.
 - A find has 1 to 1,000,000 fragments. A layer may have several finds of one type, which add up. So
   to mark only some fragments as intrusive, enter them as a find of their own.
@@ -60,3 +57,6 @@
 - A layer is in at most one pit and one phase. A layer with no phase is never flagged.
 - Phases may overlap, and one with no layers still has a column in the table.
 - The admin's token has no account, so deleting every account doesn't lock the director out.
+- What one account stores isn't limited, since the team is trusted.
+- Restoring a backup ends no tokens, so accounts and tokens that were ended after it was made work
+  again until the director ends them once more.
