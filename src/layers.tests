@@ -41,3 +41,44 @@ test "a layer's pit and phase have to exist, and stay until it leaves them" {
     expect director().delete("/pits/1").status() == 204
   })
 }
+
+test "a cataloger can't delete a layer that's in a phase, even after moving its finds" {
+  with_server(() => {
+    dig.add_farmstead()
+    cal = add_member("cal", "cataloger")
+    for find_id in [1, 2] {
+      expect cal.patch("/finds/{find_id}", `{"layer_id":4}`).status() == 200
+    }
+
+    refused = cal.delete("/layers/1")
+    expect refused.status() == 403 and refused.text_at("error").contains("is in a phase")
+    expect cal.get("/layers?phase_id=1").int_at("items.size") == 3
+  })
+}
+
+test "the director deletes an empty layer that's in a phase, and a cataloger one that's in none" {
+  with_server(() => {
+    (cal, dee) = (add_member("cal", "cataloger"), add_member("dee", "director"))
+    tenancy = dig.add_phase("Tenancy", 1720, 1760)
+    (a, e) = (dig.add_layer("A", tenancy), dig.add_layer("E", tenancy))
+    f = dig.add_layer("F", tenancy)
+    _ = dig.add_find(a, dig.add_type("Delft", 1600, 1802), 30)
+
+    before = cal.get("/layers").body
+    for id in [e, a] {
+      refused = cal.delete("/layers/{id}")
+      expect refused.status() == 403 and refused.text_at("error").contains("is in a phase")
+    }
+
+    expect cal.get("/layers").body == before
+
+    in_charge = if each(true, false) { director() } else { dee }
+    expect in_charge.delete("/layers/{f}").status() == 204
+    expect in_charge.delete("/layers/{a}").status() == 409
+
+    dig.assign_phase(e, none)
+    expect cal.delete("/layers/{e}").status() == 204
+    expect cal.delete("/layers/{e}").status() == 404
+    expect in_charge.delete("/layers/{e}").status() == 404
+  })
+}
