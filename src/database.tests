@@ -114,3 +114,16 @@ test "a layer that's moved to a pit while it's being grouped keeps both changes"
       == `[{"id":1,"name":"12A","pit_id":1,"phase_id":1}]`
   })
 }
+
+test "a layer that the director is putting in a phase is either grouped or deleted, never both" {
+  with_server(() => {
+    _ = (dig.add_layer("12A"), dig.add_phase("Tenancy", 1740, 1780))
+    statuses = race(
+      dig.add_member("cal", "cataloger").new_request("DELETE", "/layers/1", ""),
+      director().new_request("PUT", "/layers/1/phase", `{"phase_id":1}`),
+    )
+
+    grouped = director().get("/layers?phase_id=1").int_at("items.size")
+    expect (statuses, grouped) == ([403, 200], 1) or (statuses, grouped) == ([204, 404], 0)
+  })
+}

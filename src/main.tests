@@ -20,6 +20,10 @@ fn set_up_team(name: Str) -> Customer {
   vessel_id = dig.add_vessel(name, pieces)
   expect cal.put("/vessels/{vessel_id}", dig.vessel_body(name, pieces)).status() == 200
 
+  // With no finds to hold it, only the caller's role keeps this layer in its phase. It has to come
+  // before the spare layer, or the test of roles doesn't try to delete it.
+  _ = dig.add_layer("{name} empty", phase_id)
+
   spare = "{name} spare"
   _ = (dig.add_type(spare, 1600, 1802), dig.add_phase(spare, 1751, 1800), dig.add_pit(spare))
   _ = (dig.add_layer(spare), dig.add_find(layer_id, type_id, 2))

@@ -173,3 +173,18 @@ pub fn Model.expect_counts(self) {
     expect vessels.json_at("items.{at}.pieces") == "[{pieces.join(",")}]"
   }
 }
+
+// The id of each layer that's in a phase, with that phase's.
+pub fn Model.grouping(self) -> List<(Int, Int)> {
+  @layers.filter_map((id, layer) => (id, try layer.phase_id))
+}
+
+// The reports don't show which phase an empty layer is in.
+pub fn Model.expect_grouping(self) {
+  layers = director().get("/layers")
+  expect layers.int_at("items.size") == @layers.size
+  for at, id in @layers.keys() {
+    expect layers.int_at("items.{at}.id") == id
+    expect layers.json_at("items.{at}.phase_id") == json.encode(@layers[id].phase_id)
+  }
+}

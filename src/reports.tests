@@ -2,7 +2,7 @@
 // model's.
 import json
 import keys
-import server/scenarios { Reply }
+import server/scenarios { Reply, TestClient }
 import ./dig { director, server_keys, with_server }
 import ./model { Model }
 
@@ -139,13 +139,13 @@ fn years_body(span: model.Span?) -> Text {
 
 // Makes a revision in the model, whether or not it should be refused, and sends it to the server.
 // Returns none if there's no record to make it on. A vessel that's recorded gets `name`.
-fn send(edit records: Model, revision: Revision, name: Str) -> Reply? {
+fn send(edit records: Model, sender: TestClient, revision: Revision, name: Str) -> Reply? {
   (types, phases, layers) = (records.types.keys(), records.phases.keys(), records.layers.keys())
   (finds, vessels) = (records.finds.keys(), records.vessels.keys())
   match revision {
     :add_find(layer, ware, fragments) => {
       (layer_id, type_id) = (try pick(layers, layer), try pick(types, ware))
-      reply = director().post("/finds", dig.find_body(layer_id, type_id, fragments))
+      reply = sender.post("/finds", dig.find_body(layer_id, type_id, fragments))
       records.finds[dig.created_id(reply)] = model.Find {
         layer_id,
         type_id,
@@ -158,80 +158,82 @@ fn send(edit records: Model, revision: Revision, name: Str) -> Reply? {
     :move_find(find, layer) => {
       (id, layer_id) = (try pick(finds, find), try pick(layers, layer))
       records.finds[id].layer_id = layer_id
-      director().patch("/finds/{id}", json.object().put("layer_id", layer_id).finish())
+      sender.patch("/finds/{id}", json.object().put("layer_id", layer_id).finish())
     }
     :retype_find(find, ware) => {
       (id, type_id) = (try pick(finds, find), try pick(types, ware))
       records.finds[id].type_id = type_id
-      director().patch("/finds/{id}", json.object().put("type_id", type_id).finish())
+      sender.patch("/finds/{id}", json.object().put("type_id", type_id).finish())
     }
     :recount_find(find, fragments) => {
       id = try pick(finds, find)
       records.finds[id].fragments = fragments
-      director().patch("/finds/{id}", json.object().put("fragments", fragments).finish())
+      sender.patch("/finds/{id}", json.object().put("fragments", fragments).finish())
     }
     :toggle_intrusive(find) => {
       id = try pick(finds, find)
       intrusive = not records.finds[id].intrusive
       records.finds[id].intrusive = intrusive
-      director().patch("/finds/{id}", json.object().put("intrusive", intrusive).finish())
+      sender.patch("/finds/{id}", json.object().put("intrusive", intrusive).finish())
     }
     :delete_find(find) => {
       id = try pick(finds, find)
       records.finds.retain((other, _) => other != id)
-      director().delete("/finds/{id}")
+      sender.delete("/finds/{id}")
     }
     :move_layer(layer, pit) => {
       (id, pit_id) = (try pick(layers, layer), pick_any(records.pits, pit))
       records.layers[id].pit_id = pit_id
-      director().patch("/layers/{id}", json.object().put("pit_id", pit_id).finish())
+      sender.patch("/layers/{id}", json.object().put("pit_id", pit_id).finish())
     }
     :regroup_layer(layer, phase) => {
       (id, phase_id) = (try pick(layers, layer), pick_any(phases, phase))
       records.layers[id].phase_id = phase_id
-      director().put("/layers/{id}/phase", json.object().put("phase_id", phase_id).finish())
+      sender.put("/layers/{id}/phase", json.object().put("phase_id", phase_id).finish())
     }
     :delete_layer(layer) => {
       id = try pick(layers, layer)
       records.layers.retain((other, _) => other != id)
-      director().delete("/layers/{id}")
+      sender.delete("/layers/{id}")
     }
     :delete_pit(pit) => {
       id = try pick(records.pits, pit)
       records.pits.retain(other => other != id)
-      director().delete("/pits/{id}")
+      sender.delete("/pits/{id}")
     }
     :redate_type(ware, like) => {
       id = try pick(types, ware)
       records.types[id] = like.made
-      director().patch("/types/{id}", years_body(like.made))
+      sender.patch("/types/{id}", years_body(like.made))
     }
     :delete_type(ware) => {
       id = try pick(types, ware)
       records.types.retain((other, _) => other != id)
-      director().delete("/types/{id}")
+      sender.delete("/types/{id}")
     }
     :redate_phase(phase, like) => {
       id = try pick(phases, phase)
       records.phases[id] = try like.made
-      director().patch("/phases/{id}", years_body(like.made))
+      sender.patch("/phases/{id}", years_body(like.made))
     }
     :delete_phase(phase) => {
       id = try pick(phases, phase)
       records.phases.retain((other, _) => other != id)
-      director().delete("/phases/{id}")
+      sender.delete("/phases/{id}")
     }
     :add_vessel(joining) => {
       vessel = try vessel_for(records, joining)
-      reply = director()
-        .post("/vessels", dig.vessel_body(name, vessel.pieces.map((id, count) => (id, count))))
+      reply = sender.post(
+        "/vessels",
+        dig.vessel_body(name, vessel.pieces.map((id, count) => (id, count))),
+      )
       records.vessels[if reply.status() == 201 { reply.int_at("id") } else { 0 }] = vessel
       reply
     }
     :replace_vessel(which, joining) => {
       (id, vessel) = (try pick(vessels, which), try vessel_for(records, joining))
       records.vessels[id] = vessel
-      director().put(
+      sender.put(
         "/vessels/{id}",
         dig.vessel_body(name, vessel.pieces.map((find_id, count) => (find_id, count))),
       )
@@ -239,21 +241,36 @@ fn send(edit records: Model, revision: Revision, name: Str) -> Reply? {
     :delete_vessel(vessel) => {
       id = try pick(vessels, vessel)
       records.vessels.retain((other, _) => other != id)
-      director().delete("/vessels/{id}")
+      sender.delete("/vessels/{id}")
     }
   }
 }
 
 fn pick_any(ids: [Int], choice: Pick?) -> Int? { pick(ids, try choice) }
 
-// The server has to accept just the revisions that leave the model sound, and the others have to
-// change nothing. Returns the positions of those that it refused.
-fn revise(site: Site, revisions: [Revision]) -> List<Int> {
+fn Revision.is_for_the_director(self) -> Bool {
+  self is :regroup_layer(_, _)
+    | :redate_type(_, _)
+    | :delete_type(_)
+    | :redate_phase(_, _)
+    | :delete_phase(_)
+}
+
+type Reviser = director | cataloger
+
+// The server has to accept just the revisions that the reviser may make and that leave the model
+// sound, and the others have to change nothing. Returns the positions of those that it refused.
+fn revise(site: Site, revisions: [Revision], reviser: Reviser = :director) -> List<Int> {
+  sender = if reviser == :director { director() } else { dig.add_member("cal", "cataloger") }
   var records = enter(site), refused = List<Int>()
   for at, revision in revisions {
     var revised = copy records
-    reply = send(edit revised, revision, "vessel {at}") else continue
-    if revised.is_sound() {
+    reply = send(edit revised, sender, revision, "vessel {at}") else continue
+    regroups = revised.grouping() != records.grouping()
+    if reviser == :cataloger and (regroups or revision.is_for_the_director()) {
+      expect reply.status() == 403
+      refused.push(at)
+    } else if revised.is_sound() {
       expect 200 <= reply.status() < 300
       records = revised
     } else {
@@ -263,6 +280,7 @@ fn revise(site: Site, revisions: [Revision]) -> List<Int> {
 
     records.expect_reports()
     records.expect_counts()
+    records.expect_grouping()
   }
 
   refused
@@ -271,6 +289,14 @@ fn revise(site: Site, revisions: [Revision]) -> List<Int> {
 test "every report still agrees after each revision" (site: Site, revisions: [Revision; 10]) {
   set_time_limit(5m)
   with_server(() => { _ = revise(site, revisions) })
+}
+
+test "no revision by a cataloger changes which layers a phase has" (
+  site: Site,
+  revisions: [Revision; 10],
+) {
+  set_time_limit(5m)
+  with_server(() => { _ = revise(site, revisions, :cataloger) })
 }
 
 // A quick run draws too few digs to be sure of these.
