@@ -2,10 +2,6 @@
 
 ## Open questions about the spec
 
-6. **May a cataloger delete a layer that the director has put in a phase?** Here they may, once it has
-   no finds. So by moving its finds to a new layer, which then takes its name, they can leave "12A"
-   with no phase and no flag, and nothing tells the director. The alternative is to refuse the
-   delete, though moving the finds would still clear the flag.
 9. **Should `/healthz` fail while the database is down?** Here it only says that the server is
    running, and gives 200 while the other routes give 503.
 
@@ -22,8 +18,8 @@
 5. A layer is flagged when its finds disagree with its phase, and only then.
 6. No count is lost or used twice: a retry under the same key adds nothing, a type or a layer with
    finds can't be deleted, and vessels never hold more fragments than were counted.
-7. Only the director changes types and phases, or says which phase a layer is in. Researchers change
-   nothing.
+7. Only the director changes types and phases, or says which phase a layer is in. Nothing that a
+   cataloger sends changes which layers a phase has, even by deleting one. Researchers change nothing.
 8. A token that has been replaced, or whose account has been deleted, changes nothing more, even by
    a request that was already being sent.
 

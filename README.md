@@ -51,7 +51,10 @@ Anyone who's signed in can read everything but the accounts.
 
 - `GET` lists them and `POST` adds one. On `/:id`, `PATCH` changes the fields that it's sent and
   `DELETE` removes the record. A vessel is replaced whole, by `PUT`, and an account can't be edited.
-- The director groups layers by `PUT /layers/:id/phase`, with a `phase_id` that may be null.
+- The director groups layers by `PUT /layers/:id/phase`, with a `phase_id` that may be null. Only the
+  director may delete a layer that's in a phase. A cataloger gets 403, whether or not it has finds.
+- Catalogers may move finds and rename layers, even in a phase, since correcting the catalog is their
+  job. Such a correction can clear a flag, as when the find at fault is moved to another layer.
 - `POST /accounts/:id/token` gives an account a new bearer token, which ends its last one.
 - A list has up to 200 `items`. If it has a `next`, pass that as `?after=` for the following page.
 - Send an `Idempotency-Key` header with a write, and a retry within a day won't be counted twice.
@@ -95,7 +98,7 @@ flag names no type twice.
 - Two records of one kind, apart from accounts, never share a name (NOTES.md says which count as one).
 - A write that's made with a cataloger's access to layers can't set or change a layer's phase. It's
   proved that `access.layers_to_change` asks for this check, and tested that the check works. It
-  doesn't stop a cataloger from deleting an empty layer that's in a phase.
+  doesn't cover deletes, which are only tested.
 
 **Only tested:**
 - Storing the records, reading them for each report, the table's order, and the replies. Generated
@@ -103,6 +106,8 @@ flag names no type twice.
   the flags and both tables are compared with a plain model.
 - The roles. Every route is tried as each role, while the test watches the tables that the role
   mustn't change, and each layer's phase.
+- That a cataloger can't delete a layer that's in a phase. Generated revisions are also sent by a
+  cataloger, and none may change which layers a phase has.
 - Ending a token. Each write checks its token again in its own transaction. Every route that writes
   is held open while its token is replaced or its account is deleted, and has to change nothing.
 - Retries. Every route that writes is sent twice under one key, and a test fails if a new one is

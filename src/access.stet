@@ -141,7 +141,8 @@ pub Layers is row_ids.Table {
 pub fn layers(_: Member) -> sql.Rows<Layers> { Layers.rows().read_only() }
 
 // A write through these rows fails with 403 if it changes a layer's phase, or gives a new layer
-// one. The subquery sees the table as it was before the write.
+// one. The subquery sees the table as it was before the write. A delete leaves no row to check, so
+// it has to use `layers_to_delete`.
 pub fn layers_to_change(_: Cataloger) -> sql.Writable<Layers, sql.Everyone> {
   // A test can't make a Cataloger, so it tries the helper, and this ties the two together.
   claim any layers_in_their_phases() returned rows { identical(rows, result) }
@@ -154,6 +155,12 @@ fn layers_in_their_phases() -> sql.Writable<Layers, sql.Everyone> {
     layer.phase_id is not distinct from
       (select earlier.phase_id from {Layers.rows()} earlier where earlier.id = layer.id)
     """)
+}
+
+// Deleting a layer takes it out of its phase, which only the director may do.
+pub fn layers_to_delete(cataloger: Cataloger) -> sql.Writable<Layers, sql.Everyone> {
+  if cataloger.caller.role >= Int(Role.director) { return Layers.rows() }
+  layers_in_their_phases().where("phase_id is null")
 }
 
 pub fn layers_to_group(_: Director) -> sql.Writable<Layers, sql.Everyone> { Layers.rows() }

@@ -60,7 +60,11 @@ fn check_pit(member: Member, edit tx: Tx, pit_id: Int?) {
 }
 
 fn delete_layer(cataloger: Cataloger, edit tx: Tx, id: Int) {
-  tx.must_change("delete from {access.layers_to_change(cataloger)} where id = {id}")
+  _ = error.found(tx.one<Int>("select id from {access.layers(cataloger.caller)} where id = {id}"))
+  layers = access.layers_to_delete(cataloger)
+  if tx.execute_and_count("delete from {layers} where id = {id}") == 0 {
+    fail error.forbidden("That layer is in a phase, so only the director may delete it.")
+  }
 }
 
 // A null takes the layer out of its phase. The field has to be sent, so that `{}` doesn't do that.
