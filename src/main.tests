@@ -2,7 +2,7 @@
 import keys { FakeKeys }
 import server/access_test { Customer }
 import server/request_search
-import server/scenarios { kill, start }
+import server/scenarios { anonymous, kill, set_peer, start, wait }
 import server/test_db
 import ./dig { add_member, created_id, director, server_keys, with_server }
 
@@ -77,5 +77,20 @@ test "the server won't start with an admin's token that could be guessed"
   test_db.run(main, database.Migrations.steps, autostart: false, () => {
     refused = scenarios.run_command("")
     expect refused.exit_code == 2 and refused.stderr.contains("under 16 bytes")
+  })
+}
+
+test "the health check fails while the database is down, and passes once it's back" {
+  with_server(() => {
+    expect anonymous().get("/healthz").status() == 200
+
+    set_peer("sql", :down)
+    wait(3s)
+    expect anonymous().get("/healthz").status() == 503
+
+    set_peer("sql", :ok)
+    wait(3s)
+    health = anonymous().get("/healthz")
+    expect health.status() == 200 and health.body == "ok"
   })
 }
