@@ -94,3 +94,29 @@ test "the health check fails while the database is down, and passes once it's ba
     expect health.status() == 200 and health.body == "ok"
   })
 }
+
+table DatabaseState | response: scenarios.PeerResponse {
+  up                | :ok
+  refusing          | :down
+  silent            | :stall
+  hanging_up        | :drop
+}
+
+test "the health check says promptly whether the team can work, and nothing more" {
+  with_server(() => {
+    for state in [each(DatabaseState.all), each(DatabaseState.all), DatabaseState.up] {
+      set_peer("sql", state.response)
+      wait(3s)
+      asked = Clock.monotonic()
+      health = anonymous().get("/healthz")
+      expect Clock.monotonic() - asked < 3s
+      if state == :up {
+        expect health.status() == 200 and health.body == "ok"
+      } else {
+        expect health.status() == 503 and health.body == `{"error":"it can't be done now"}`
+      }
+
+      expect (director().get("/types").status() == 200) == (state == :up)
+    }
+  })
+}
