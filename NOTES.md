@@ -2,8 +2,7 @@
 
 ## Open questions about the spec
 
-9. **Should `/healthz` fail while the database is down?** Here it only says that the server is
-   running, and gives 200 while the other routes give 503.
+None.
 
 ## Rules that must always hold
 
@@ -56,3 +55,4 @@
 - What one account stores isn't limited, since the team is trusted.
 - Restoring a backup ends no tokens, so accounts and tokens that were ended after it was made work
   again until the director ends them once more.
+- `/healthz` counts the database as out of reach if it hasn't answered within 2 seconds.

@@ -34,6 +34,11 @@ Creamware wasn't made until after the phase ended, so the layer is flagged:
      "flags":[{"layer_id":1,"layer_name":"12A","pit_id":null,"phase_id":1,
                "problem":"finds_too_late","type_ids":[2]}]}
 
+## Looking after it
+
+`GET /healthz` needs no token. It gives 200 with `ok` while the database can be reached, and 503
+while it can't. It may lag by a few seconds, and recovers with no restart.
+
 ## Records
 
 The roles are `researcher`, `cataloger` and `director`, and each may do all that those before it may.
@@ -113,4 +118,5 @@ flag names no type twice.
 - Retries. Every route that writes is sent twice under one key, and a test fails if a new one is
   left out. Crashes and faults in the middle of a write are only tried for a new vessel, and a lost
   reply for a new find.
+- The health check, with a database that refuses connections, goes silent or hangs up.
 - Writes that race, for the few pairs in the tests, and in only some of their orders.

@@ -1,4 +1,5 @@
 // The tables, with the constraints that hold whichever route writes to them.
+import tasks
 import server/db
 import server/db_rules
 import server/idempotency_sql
@@ -145,4 +146,10 @@ pub Migrations is db.Schema {
         """,
     ),
   ]
+}
+
+// A database that has gone silent counts as out of reach, so this doesn't wait long for an answer.
+pub fn is_reachable() -> Bool {
+  _ = tasks.limit_waits(2s, () => db.one<Int>("select 1")) catch _ { return false }
+  true
 }

@@ -34,7 +34,7 @@ fn add_routes(edit router: http.Router<Bearer>) {
   vessels.add_routes(edit router)
   flags.add_routes(edit router)
   type_table.add_routes(edit router)
-  router.health("/healthz", () => true)
+  router.health("/healthz", database.is_reachable)
 }
 
 // HOSTS lists the names that the server answers to, and DATABASE_URL names the database.
