@@ -39,6 +39,13 @@ Creamware wasn't made until after the phase ended, so the layer is flagged:
 `GET /healthz` needs no token. It gives 200 with `ok` while the database can be reached, and 503
 while it can't. It may lag by a few seconds, and recovers with no restart.
 
+**Restoring a backup brings back the accounts and tokens that were ended since it was made.** So
+before the team is let back in, the director should sign in with the admin's token, which isn't in
+the backup, and go through `GET /accounts`:
+- For each account that had been deleted, send `DELETE /accounts/:id` again.
+- For each whose token had been replaced, send `POST /accounts/:id/token`, and give its owner the new
+  token. If you aren't sure which those are, do it for every account.
+
 ## Records
 
 The roles are `researcher`, `cataloger` and `director`, and each may do all that those before it may.
