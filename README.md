@@ -29,8 +29,10 @@ called by. The admin's token signs in as a director. This dates a first layer:
 Creamware wasn't made until after the phase ended, so the layer is flagged:
 
     {"id":1,"name":"12A","earliest_date":1762,
-     "fragments":{"total":40,"dated":40,"mean_date":1723.5},
-     "vessels":{"total":1,"dated":1,"mean_date":1791.0},
+     "fragments":{"total":40,"dated":40,"mean_date":1723.5,
+                  "without_intrusive":{"total":40,"dated":40,"mean_date":1723.5}},
+     "vessels":{"total":1,"dated":1,"mean_date":1791.0,
+                "without_intrusive":{"total":1,"dated":1,"mean_date":1791.0}},
      "flags":[{"layer_id":1,"layer_name":"12A","pit_id":null,"phase_id":1,
                "problem":"finds_too_late","type_ids":[2]}]}
 
@@ -80,6 +82,10 @@ Anyone who's signed in can read everything but the accounts.
 | `/dates/layers`, `/dates/pits`, `/dates/phases`, each also with `/:id` | The earliest date, the mean date by fragments and by vessels side by side, and the flags of the deposit's layers. `dated` is how much of the `total` a mean rests on. A date is null if nothing gives one |
 | `/flags` | Every flagged layer, with the types at fault. `finds_too_late`: one wasn't made until after the phase. `finds_too_early`: all had stopped being made before it. Intrusive and undated finds are ignored |
 | `/tables/type-by-phase`, or with `?count=vessels` | A row for each type, whose `counts` follow the `columns`: the phases in order of time, and then the layers that have none |
+
+`total`, `dated` and `mean_date` include the finds that are marked as intrusive. Beside them,
+`without_intrusive` has the same three figures with those finds left out, or 0, 0 and null if nothing
+is left.
 
 NOTES.md has the choices that were made where the brief is silent.
 

@@ -68,6 +68,7 @@ data PieceRow is Row {
   type_id: Int,
   first_year: Year?,
   last_year: Year?,
+  intrusive: Bool,
 }
 
 // Like `read_finds`, for the pieces of vessels.
@@ -78,7 +79,8 @@ pub fn read_pieces(
   layers: sql.Rows<Layers>,
 ) -> Map<Int?, List<Piece>> {
   rows = tx.all<PieceRow>("""
-    select {deposit_id(kind)} as deposit_id, vessel_id, piece.type_id, first_year, last_year
+    select {deposit_id(kind)} as deposit_id, vessel_id, piece.type_id, first_year, last_year,
+      intrusive
     from {layers}
     join {access.finds(member)} on find.layer_id = layer.id
     join {access.pieces(member)} on piece.find_id = find.id
@@ -88,7 +90,13 @@ pub fn read_pieces(
   var pieces = Map<Int?, List<Piece>>()
   for row in rows {
     made = years.of(row.first_year, row.last_year)
-    piece = Piece { vessel_id: row.vessel_id, type_id: row.type_id, years: made }
+    piece = Piece {
+      vessel_id: row.vessel_id,
+      type_id: row.type_id,
+      years: made,
+      intrusive: row.intrusive,
+    }
+
     pieces.get_or_insert(row.deposit_id, []).push(piece)
   }
 

@@ -8,7 +8,7 @@ import server/http
 import server/verbs { Verbs }
 import ./access { Bearer, Member }
 import ./assemblages { Kind }
-import ./dating { Summary }
+import ./dating { Figures }
 import ./flags { Flag }
 import ./paging { Paging }
 import ./years { Year }
@@ -26,8 +26,8 @@ data Dates {
   id: Int,
   name: Text,
   earliest_date: Year?,
-  fragments: Summary,
-  vessels: Summary,
+  fragments: Figures,
+  vessels: Figures,
   flags: List<Flag>,  // those of the deposit's layers
 }
 
@@ -63,8 +63,8 @@ fn date_each(member: Member, edit tx: Tx, kind: Kind, deposits: [Deposit]) -> Li
       id: deposit.id,
       name: deposit.name,
       earliest_date: dating.earliest_date(finds),
-      fragments: dating.summarize(finds),
-      vessels: dating.summarize(dating.tally_vessels(pieces)),
+      fragments: dating.by_fragments(finds),
+      vessels: dating.by_vessels(pieces),
       flags: all_flags.filter(flag => flag.deposit_id(kind) == deposit.id),
     }
   })

@@ -1,6 +1,6 @@
 import keys
 import server/scenarios
-import ./dig { add_member, director, server_keys, with_server }
+import ./dig { add_member, director, figures, server_keys, with_server }
 
 with scenarios
 with Keys, keys.KeyChecks = server_keys()
@@ -10,10 +10,10 @@ test "a layer, a pit and a phase are each dated by all of their finds" {
     dig.add_farmstead()
     rae = add_member("rae", "researcher")
     for (path, earliest, fragments) in [
-      ("layers/1", 1762, `{"total":7,"dated":7,"mean_date":1800.9}`),
-      ("layers/3", 1600, `{"total":23,"dated":3,"mean_date":1701.0}`),
-      ("pits/1", 1762, `{"total":17,"dated":17,"mean_date":1752.7}`),
-      ("phases/1", 1762, `{"total":40,"dated":20,"mean_date":1745.0}`),
+      ("layers/1", 1762, figures("7 7 1800.9", "6 6 1791.0")),
+      ("layers/3", 1600, figures("23 3 1701.0")),
+      ("pits/1", 1762, figures("17 17 1752.7", "16 16 1746.0")),
+      ("phases/1", 1762, figures("40 20 1745.0", "39 19 1738.9")),
     ] {
       dates = rae.get("/dates/{path}")
       expect dates.int_at("earliest_date") == earliest and dates.json_at("fragments") == fragments
@@ -30,12 +30,12 @@ test "a deposit with nothing datable has no dates" {
     dig.add_farmstead()
     empty = director().get("/dates/pits/{dig.add_pit("Posthole")}")
     expect empty.json_at("earliest_date") == "null"
-    expect empty.json_at("fragments") == `{"total":0,"dated":0,"mean_date":null}`
+    expect empty.json_at("fragments") == figures("0 0 null")
 
     expect director().delete("/finds/5").status() == 204
     undated = director().get("/dates/layers/3")
     expect undated.json_at("earliest_date") == "null"
-    expect undated.json_at("fragments") == `{"total":20,"dated":0,"mean_date":null}`
+    expect undated.json_at("fragments") == figures("20 0 null")
   })
 }
 
@@ -110,11 +110,11 @@ test "a vessel counts once in each layer, and once in their pit and their phase"
     _ = dig.add_vessel("Delft bowl", [(4, 8), (5, 1)])
     _ = dig.add_vessel("Colonoware jar", [(6, 12)])
     for (path, vessels) in [
-      ("layers/1", `{"total":1,"dated":1,"mean_date":1791.0}`),
-      ("layers/2", `{"total":2,"dated":2,"mean_date":1746.0}`),
-      ("layers/4", `{"total":0,"dated":0,"mean_date":null}`),
-      ("pits/1", `{"total":2,"dated":2,"mean_date":1746.0}`),
-      ("phases/1", `{"total":3,"dated":2,"mean_date":1746.0}`),
+      ("layers/1", figures("1 1 1791.0")),
+      ("layers/2", figures("2 2 1746.0")),
+      ("layers/4", figures("0 0 null")),
+      ("pits/1", figures("2 2 1746.0")),
+      ("phases/1", figures("3 2 1746.0")),
     ] {
       expect director().get("/dates/{path}").json_at("vessels") == vessels
     }
@@ -122,6 +122,34 @@ test "a vessel counts once in each layer, and once in their pit and their phase"
     after = director().get("/dates/phases/1")
     for field in ["earliest_date", "fragments"] {
       expect after.json_at(field) == before.json_at(field)
+    }
+  })
+}
+
+test "the fragments are summarized with and without their intrusions, dated or not" {
+  with_server(() => {
+    dig.add_burrowed_site()
+    a = director().get("/dates/layers/1")
+    expect a.int_at("earliest_date") == 1600
+    expect a.json_at("fragments")
+      == `{"total":47,"dated":40,"mean_date":1753.3,`
+        + `"without_intrusive":{"total":35,"dated":30,"mean_date":1701.0}}`
+
+    b = director().get("/dates/layers/2")
+    expect b.json_at("fragments") == figures("3 3 1910.0", "0 0 null")
+    expect b.json_at("vessels") == figures("0 0 null")
+  })
+}
+
+test "without intrusions, a vessel counts where it has a piece that isn't intrusive" {
+  with_server(() => {
+    dig.add_burrowed_site()
+    for (path, vessels) in [
+      ("layers/3", figures("2 2 1746.0", "1 1 1701.0")),
+      ("layers/4", figures("1 1 1791.0")),
+      ("pits/1", figures("2 2 1746.0")),
+    ] {
+      expect director().get("/dates/{path}").json_at("vessels") == vessels
     }
   })
 }

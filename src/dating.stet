@@ -1,4 +1,5 @@
 // How counts of pottery become dates.
+import format
 import json { Json }
 import ./years { Year, Years }
 
@@ -83,7 +84,7 @@ pub fn summarize(tallies: [Tally]) -> Summary {
 }
 
 // The part of a vessel that came from one find.
-pub data Piece { vessel_id: Int, type_id: Int, years: Years? }
+pub data Piece { vessel_id: Int, type_id: Int, years: Years?, intrusive: Bool = false }
 
 // How many different vessels the pieces came from. Each is counted at its first piece.
 pub spec fn vessel_count(pieces: [Piece]) -> Int {
@@ -149,6 +150,34 @@ fn one_of_each_vessel(pieces: [Piece]) -> List<Piece> {
   }
 
   kept
+}
+
+// A summary of all that was found, and beside it one that leaves out the intrusive finds.
+pub data Figures { all: format.Flat<Summary>, without_intrusive: Summary }
+pub Figures is Json { writes_null = true }
+
+pub fn by_fragments(finds: [Tally]) -> Figures {
+  claim result.all.value == summarize(finds)
+  claim result.without_intrusive == summarize(finds.filter(find => not find.intrusive))
+
+  Figures {
+    all: format.Flat(summarize(finds)),
+    without_intrusive: summarize(finds.filter(find => not find.intrusive)),
+  }
+}
+
+// The intrusive pieces are left out before the vessels are counted, so that any other piece still
+// counts its vessel.
+pub fn by_vessels(pieces: [Piece]) -> Figures {
+  claim result.all.value == summarize(tally_vessels(pieces))
+  claim result.without_intrusive.total == vessel_count(pieces.filter(piece => not piece.intrusive))
+  claim result.without_intrusive
+    == summarize(tally_vessels(pieces.filter(piece => not piece.intrusive)))
+
+  Figures {
+    all: format.Flat(summarize(tally_vessels(pieces))),
+    without_intrusive: summarize(tally_vessels(pieces.filter(piece => not piece.intrusive))),
+  }
 }
 
 // The harms that the rules above have to prevent.

@@ -35,3 +35,14 @@ test "a vessel counts once, even if its pieces aren't next to each other" {
   expect tally_vessels([plate, jar, plate]) == [made(1762, 1820, 1), undated(1)]
   expect tally_vessels([]).is_empty()
 }
+
+test "a vessel counts once without intrusions unless all of its pieces are intrusive" {
+  plate = Piece { vessel_id: 1, type_id: 1, years: Years { first: 1762, last: 1820 } }
+  marks = [each(false, true), each(false, true), each(false, true)]
+  figures = by_vessels(marks.map(intrusive => Piece { ..plate, intrusive }))
+
+  once = Summary { total: 1, dated: 1, mean_date: 1791.0 }
+  nothing = Summary { total: 0, dated: 0, mean_date: none }
+  expect figures.all.value == once
+  expect figures.without_intrusive == if marks.has(false) { once } else { nothing }
+}

@@ -103,3 +103,32 @@ pub fn add_farmstead() {
   _ = add_find(yard, colonoware, 20)
   _ = add_find(plow_zone, whiteware, 5)
 }
+
+// Another small dig, in which much is intrusive. Layers A to D have the ids 1 to 4, and aren't in
+// its one phase yet. C and D fill the Cellar.
+pub fn add_burrowed_site() {
+  (delft, creamware) = (add_type("Delft", 1600, 1802), add_type("Creamware", 1762, 1820))
+  whiteware = add_type("Whiteware", 1820, 2000)
+  colonoware = created_id(director().post("/types", `{"name":"Colonoware"}`))
+  (_, cellar) = (add_phase("Tenancy", 1720, 1760), add_pit("Cellar"))
+  (a, b) = (add_layer("A"), add_layer("B"))
+  (c, d) = (add_layer("C", pit_id: cellar), add_layer("D", pit_id: cellar))
+
+  _ = (add_find(a, delft, 30), add_find(a, colonoware, 5))
+  _ = (add_find(a, whiteware, 10, intrusive: true), add_find(a, colonoware, 2, intrusive: true))
+  _ = add_find(b, whiteware, 3, intrusive: true)
+  _ = add_vessel("Bowl", [(add_find(c, delft, 2), 2)])
+  (strayed, in_place) = (add_find(c, creamware, 4, intrusive: true), add_find(d, creamware, 6))
+  _ = add_vessel("Plate", [(strayed, 1), (in_place, 1)])
+}
+
+// The JSON of some figures, given as "total dated mean_date". Those without the intrusions are the
+// same, unless they're given too.
+pub fn figures(all: Str, without_intrusive: Str? = none) -> Text {
+  "\{{fields_of(all)},\"without_intrusive\":\{{fields_of(without_intrusive else all)}}}"
+}
+
+fn fields_of(summary: Str) -> Text {
+  [total, dated, mean] = summary.words().list() else panic("a summary has three figures")
+  "\"total\":{total},\"dated\":{dated},\"mean_date\":{mean}"
+}

@@ -29,13 +29,15 @@ fn Model.finds_in(self, layers: [Int]) -> List<Find> {
 }
 
 // The type of each fragment, or of each vessel, in these layers.
-fn Model.things(self, layers: [Int], unit: Str) -> List<Int> {
+fn Model.things(self, layers: [Int], unit: Str, with_intrusive: Bool = true) -> List<Int> {
+  counted = @finds.keys()
+    .filter(id => layers.has(@finds[id].layer_id) and (with_intrusive or not @finds[id].intrusive))
   if unit == "fragments" {
-    return @finds_in(layers).flat_map(find => List.filled(find.fragments, find.type_id))
+    return counted.flat_map(id => List.filled(@finds[id].fragments, @finds[id].type_id))
   }
 
   @vessels.values()
-    .filter(vessel => vessel.pieces.any((find_id, _) => layers.has(@finds[find_id].layer_id)))
+    .filter(vessel => vessel.pieces.any((find_id, _) => counted.has(find_id)))
     .map(vessel => vessel.type_id)
 }
 
@@ -99,6 +101,8 @@ fn Model.expect_dates(self, kind: Str, ids: [Int], layers_of: fn(Int) -> List<In
     expect list.json_at("{path}.earliest_date") == (earliest else "null")
     for unit in ["fragments", "vessels"] {
       @expect_summary(list, "{path}.{unit}", @things(layers, unit))
+      belonging = @things(layers, unit, with_intrusive: false)
+      @expect_summary(list, "{path}.{unit}.without_intrusive", belonging)
     }
 
     expect list.json_at("{path}.flags") == @flags(layers)

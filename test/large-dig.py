@@ -43,6 +43,11 @@ def every_page(path):
         yield from page["items"]
 
 
+def figures(count):
+    summary = {"total": count, "dated": count, "mean_date": 9998.5}
+    return {**summary, "without_intrusive": summary}
+
+
 def check():
     longest_name = "".join(chr(0x1F300 + n) for n in range(200))
     ware = call("POST", "/types", {"name": longest_name, "first_year": 9998, "last_year": 9999})
@@ -66,8 +71,8 @@ def check():
     for path in [f"/dates/phases/{phase['id']}", f"/dates/pits/{pit['id']}"]:
         dates = call("GET", path)
         assert dates["earliest_date"] == 9998
-        assert dates["fragments"] == {"total": total, "dated": total, "mean_date": 9998.5}
-        assert dates["vessels"] == {"total": 1, "dated": 1, "mean_date": 9998.5}
+        assert dates["fragments"] == figures(total)
+        assert dates["vessels"] == figures(1)
         assert len(dates["flags"]) == LAYERS
 
     layers = list(every_page("/dates/layers"))
