@@ -55,6 +55,11 @@ fn Model.expect_summary(self, reply: Reply, path: Str, types: [Int]) {
   expect reply.json_at("{path}.mean_date") == mean
 }
 
+fn Model.expect_figures(self, reply: Reply, path: Str, layers: [Int], unit: Str) {
+  @expect_summary(reply, path, @things(layers, unit))
+  @expect_summary(reply, "{path}.without_intrusive", @things(layers, unit, with_intrusive: false))
+}
+
 // The years of each dated type that has a find in these layers which isn't intrusive.
 fn Model.trusted_years(self, layers: [Int]) -> Map<Int, Span> {
   var trusted = Map<Int, Span>()
@@ -99,11 +104,7 @@ fn Model.expect_dates(self, kind: Str, ids: [Int], layers_of: fn(Int) -> List<In
     earliest = @trusted_years(layers).values().map(span => span.0).max().map(year => "{year}")
     expect list.int_at("{path}.id") == id
     expect list.json_at("{path}.earliest_date") == (earliest else "null")
-    for unit in ["fragments", "vessels"] {
-      @expect_summary(list, "{path}.{unit}", @things(layers, unit))
-      belonging = @things(layers, unit, with_intrusive: false)
-      @expect_summary(list, "{path}.{unit}.without_intrusive", belonging)
-    }
+    for unit in ["fragments", "vessels"] { @expect_figures(list, "{path}.{unit}", layers, unit) }
 
     expect list.json_at("{path}.flags") == @flags(layers)
   }
@@ -117,9 +118,10 @@ fn Model.expect_table(self, unit: Str) {
   expect table.int_at("rows.size") == rows.size and table.int_at("columns.size") == columns.size
 
   for column, phase_id in columns {
-    things = @things(@layers_where(layer => layer.phase_id == phase_id), unit)
+    layers = @layers_where(layer => layer.phase_id == phase_id)
+    things = @things(layers, unit)
     expect table.json_at("columns.{column}.phase_id") == json.encode(phase_id)
-    @expect_summary(table, "columns.{column}", things)
+    @expect_figures(table, "columns.{column}", layers, unit)
     for row, type_id in rows {
       expect table.int_at("rows.{row}.counts.{column}") == things.count(id => id == type_id)
     }

@@ -2,7 +2,7 @@
 import format
 import json { Json }
 import sql { Row }
-import ./dating { Piece, Summary, Tally, count_of_type, vessel_count, vessels_of_type }
+import ./dating { Figures, Piece, Tally, count_of_type, vessel_count, vessels_of_type }
 import ./years { Year }
 
 pub type Unit = fragments | vessels
@@ -12,7 +12,7 @@ pub data Phase is Row { id: Int, name: Text }
 pub data PotteryType is Row { id: Int, name: Text, first_year: Year?, last_year: Year? }
 
 // The column with no phase is for the layers that haven't been given one.
-pub data Column { phase_id: Int?, name: Text?, summary: format.Flat<Summary> }
+pub data Column { phase_id: Int?, name: Text?, figures: format.Flat<Figures> }
 Column is Json { writes_null = true }
 
 pub data TypeRow {
@@ -66,16 +66,18 @@ pub fn of_fragments(phases: [Phase], types: [PotteryType], finds: Map<Int?, List
 
   // The other totals have every fragment, whether or not its type is dated.
   claim every column in result.columns {
-    column.summary.value.total == (finds.get(column.phase_id) else []).sum(find => find.count)
+    column.figures.value.all.value.total
+      == (finds.get(column.phase_id) else []).sum(find => find.count)
   }
 
   claim every column in result.columns {
-    column.summary.value == dating.summarize(finds.get(column.phase_id) else [])
+    column.figures.value == dating.by_fragments(finds.get(column.phase_id) else [])
   }
 
   claim result.total == finds.values().flat_map(in_phase => in_phase).sum(find => find.count)
 
-  tabulate(:fragments, phases, types, finds, finds.values().flat_map(in_phase => in_phase))
+  columns = columns_for(phases, phase_id => dating.by_fragments(finds.get(phase_id) else []))
+  tabulate(:fragments, columns, types, finds, finds.values().flat_map(in_phase => in_phase))
 }
 
 // A vessel may be in several phases, so the whole dig's are counted afresh and not added up.
@@ -96,19 +98,19 @@ pub fn of_vessels(phases: [Phase], types: [PotteryType], pieces: Map<Int?, List<
 
   // The other totals have every vessel once, whether or not its type is dated.
   claim every column in result.columns {
-    column.summary.value.total == vessel_count(pieces.get(column.phase_id) else [])
+    column.figures.value.all.value.total == vessel_count(pieces.get(column.phase_id) else [])
   }
 
   claim every column in result.columns {
-    column.summary.value
-      == dating.summarize(dating.tally_vessels(pieces.get(column.phase_id) else []))
+    column.figures.value == dating.by_vessels(pieces.get(column.phase_id) else [])
   }
 
   claim result.total == vessel_count(pieces.values().flat_map(in_phase => in_phase))
 
   by_phase = tally_each_phase(pieces)
   in_all = dating.tally_vessels(pieces.values().flat_map(in_phase => in_phase))
-  tabulate(:vessels, phases, types, by_phase, in_all)
+  columns = columns_for(phases, phase_id => dating.by_vessels(pieces.get(phase_id) else []))
+  tabulate(:vessels, columns, types, by_phase, in_all)
 }
 
 fn tally_each_phase(pieces: Map<Int?, List<Piece>>) -> Map<Int?, List<Tally>> {
@@ -133,14 +135,25 @@ fn tally_each_phase(pieces: Map<Int?, List<Piece>>) -> Map<Int?, List<Tally>> {
   by_phase
 }
 
+fn columns_for(phases: [Phase], figures_of: fn(Int?) -> Figures) -> List<Column> {
+  List.filled_by(phases.size + 1, at => {
+    phase = phases.get(at)
+    Column { phase_id: phase?.id, name: phase?.name, figures: format.Flat(figures_of(phase?.id)) }
+  })
+}
+
 fn tabulate(
   unit: Unit,
-  phases: [Phase],
+  columns: [Column],
   types: [PotteryType],
   by_phase: Map<Int?, List<Tally>>,
   in_all: [Tally],
 ) -> Table {
-  claim is_laid_out(result, unit, phases, types)
+  claim result.count == unit and result.columns == columns and result.rows.size == types.size
+  claim every at, row in result.rows {
+    is_row_of(row, types[at]) and row.counts.size == columns.size
+  }
+
   claim every row in result.rows {
     every at, column in result.columns {
       row.counts[at] == count_of_type(by_phase.get(column.phase_id) else [], row.type_id)
@@ -148,25 +161,9 @@ fn tabulate(
   }
 
   claim every row in result.rows { row.total == count_of_type(in_all, row.type_id) }
-  claim every column in result.columns {
-    column.summary.value == dating.summarize(by_phase.get(column.phase_id) else [])
-  }
-
   claim result.total == in_all.sum(tally => tally.count)
 
-  var columns = List<Column>(), cells = List<Map<Int, Int>>()
-  for at in 0..phases.size + 1 {
-    phase = phases.get(at)
-    tallies = by_phase.get(phase?.id) else []
-    columns.push(Column {
-      phase_id: phase?.id,
-      name: phase?.name,
-      summary: format.Flat(dating.summarize(tallies)),
-    })
-
-    cells.push(count_by_type(tallies))
-  }
-
+  cells = columns.map(column => count_by_type(by_phase.get(column.phase_id) else []))
   totals = count_by_type(in_all)
   rows = types.map(row => TypeRow {
     type_id: row.id,

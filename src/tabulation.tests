@@ -16,6 +16,7 @@ test "a vessel counts once in a phase's cell, and an undated one is in every tot
 
   table = of_vessels(phases, types, pieces)
   expect table.rows.map(row => (copy row.counts, row.total)) == [([0, 2, 1], 2), ([0, 1, 0], 1)]
-  expect table.columns.map(column => column.summary.value.total) == [0, 3, 1] and table.total == 3
-  expect table.columns[1].summary.value.mean_date == 1701.0
+  expect table.columns.map(column => column.figures.value.all.value.total) == [0, 3, 1]
+    and table.total == 3
+  expect table.columns[1].figures.value.all.value.mean_date == 1701.0
 }
