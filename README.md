@@ -98,11 +98,15 @@ src/tabulation.stet are given, whenever they return an answer:
   never falls outside the years in which they were made.
 - An undated type counts in the total, and moves neither date.
 - Each vessel is counted once, however many pieces it has, under the type of its first piece.
+- `without_intrusive` follows those same rules for the finds and the pieces that aren't intrusive. An
+  intrusive one never moves its figures. A vessel counts there once if any of the pieces that were
+  given isn't intrusive, and otherwise not at all.
 - Finds disagree with a phase in just the two cases above. A flag names the type of each find that
   shows the problem and no other, and always names at least one.
 - The table has a row for each type that it's given, dated or not, and a column for each phase. A
   cell has the fragments of its type in its phase, or else counts each of those vessels once. The
   totals of the rows, the columns and the whole dig count in the same way, undated types included.
+  A column's figures, with and without intrusions, are worked out as a deposit's are.
 - The rows of the table of fragments add up to its total, if each type is listed once.
 
 The proofs begin with the counts that those functions are handed, and end before the reply is

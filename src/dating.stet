@@ -197,6 +197,26 @@ pub proof fn an_intrusion_leaves_the_earliest_date(
   claim earliest_date(before + [intrusion] + after) == earliest_date(before + after)
 }
 
+pub proof fn an_intrusive_find_moves_nothing_without_intrusive(
+  before: [Tally],
+  intrusion: Tally,
+  after: [Tally],
+) {
+  require intrusion.intrusive, before.size + after.size < 1 << 48
+  claim by_fragments(before + [intrusion] + after).without_intrusive
+    == by_fragments(before + after).without_intrusive
+}
+
+pub proof fn an_intrusive_piece_moves_nothing_without_intrusive(
+  before: [Piece],
+  intrusion: Piece,
+  after: [Piece],
+) {
+  require intrusion.intrusive, before.size + after.size < 1 << 48
+  claim by_vessels(before + [intrusion] + after).without_intrusive
+    == by_vessels(before + after).without_intrusive
+}
+
 // A vessel is counted however few its pieces are, and is never counted again for another layer's.
 pub proof fn a_spread_vessel_counts_once(pieces: [Piece], another: Piece) {
   require pieces.size < 1 << 48
@@ -205,6 +225,18 @@ pub proof fn a_spread_vessel_counts_once(pieces: [Piece], another: Piece) {
   } else {
     summarize(tally_vessels(pieces + [another])).total == summarize(tally_vessels(pieces)).total + 1
   }
+}
+
+// The same holds without the intrusions, where an intrusive piece doesn't hide a later one.
+pub proof fn a_spread_vessel_counts_once_without_intrusive(pieces: [Piece], another: Piece) {
+  require not another.intrusive, pieces.size < 1 << 48
+  claim by_vessels(pieces + [another]).without_intrusive.total
+      - by_vessels(pieces).without_intrusive.total
+    == if pieces.any(piece => piece.vessel_id == another.vessel_id and not piece.intrusive) {
+      0
+    } else {
+      1
+    }
 }
 
 pub proof fn the_mean_is_within_the_years_of_manufacture(tallies: [Tally], span: Years) {
