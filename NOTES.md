@@ -14,13 +14,18 @@ None.
 3. Undated types appear in totals, but never move a date.
 4. A vessel counts once in a layer, a pit or a phase, however many layers it's spread over, and at
    most once in its `without_intrusive`.
-5. A layer is flagged when its finds disagree with its phase, and only then.
+5. A layer is flagged when its finds disagree with its phase, or when a layer beneath it has an
+   earliest date or a phase that begins after its own phase's last year, and only then.
 6. No count is lost or used twice: a retry under the same key adds nothing, a type or a layer with
    finds can't be deleted, and vessels never hold more fragments than were counted.
 7. Only the director changes types and phases, or says which phase a layer is in. Nothing that a
    cataloger sends changes which layers a phase has, even by deleting one. Researchers change nothing.
 8. A token that has been replaced, or whose account has been deleted, changes nothing more, even by
    a request that was already being sent.
+9. No layer ever lies beneath itself, even when catalogers write at the same moment.
+10. A layer's date by sequence is never earlier than its own earliest date or that of any layer
+    beneath it, and no layer's finds move the date of a layer beneath it.
+11. Intrusive finds and undated types never move a date by sequence or raise a flag.
 
 ## Other rules
 
@@ -50,6 +55,21 @@ None.
   changes no count of fragments.
 - A find that's in a vessel can't be deleted or given another type until it's taken out of the vessel.
 - A layer is in at most one pit and one phase. A layer with no phase is never flagged.
+- A layer is beneath another if one or more relations lead down to it, through any layers, whatever
+  their finds, pits or phases. It may have many above and below it.
+- A relation that others already imply is accepted. A pair that's already recorded gets 409.
+- The refusal of a loop names the layers of the shortest one, each once, from `above_id` downward. It
+  stops after 20.
+- A layer that's in a relation can't be deleted (409). A cataloger's 403 for a layer in a phase comes
+  first.
+- If several layers give a deposit's date by sequence, it names one of its own before any beneath
+  them, and then the lowest id.
+- The flags for what lies beneath a layer don't depend on its own finds, and it needn't have any. If
+  several layers beneath are equally late, a flag names the lowest id.
+- Flags are in order of layer id. For one layer, the flag for its own finds comes first, then
+  `over_later_finds`, and then `over_later_phase`.
+- No request should fail or take over 2 seconds on a dig of 5,000 layers and 10,000 relations, even
+  if it's 1,000 layers deep with many routes down. Those sizes aren't limits.
 - Phases may overlap, and one with no layers still has a column in the table.
 - The admin's token has no account, so deleting every account doesn't lock the director out.
 - What one account stores isn't limited, since the team is trusted.
