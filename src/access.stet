@@ -165,6 +165,20 @@ pub fn layers_to_delete(cataloger: Cataloger) -> sql.Writable<Layers, sql.Everyo
 
 pub fn layers_to_group(_: Director) -> sql.Writable<Layers, sql.Everyone> { Layers.rows() }
 
+pub type Relations {}
+Relations is tables.Shared { name = "relation" }
+
+pub Relations is row_ids.Table {
+  Key = Int
+  fn column() -> row_ids.Column { Relations.whole().ids_in("id") }
+}
+
+pub fn relations(_: Member) -> sql.Rows<Relations> { Relations.rows().read_only() }
+
+pub fn relations_to_change(_: Cataloger) -> sql.Writable<Relations, sql.Everyone> {
+  Relations.rows()
+}
+
 pub type Finds {}
 Finds is tables.Shared { name = "find" }
 

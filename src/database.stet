@@ -145,6 +145,19 @@ pub Migrations is db.Schema {
         end $$
         """,
     ),
+    // A loop through several layers is refused in relations.stet, which has to name them.
+    db.step(
+      "create_relation",
+      """
+        create table relation (
+          id bigserial primary key,
+          above_id bigint not null constraint relation_above references layer,
+          below_id bigint not null constraint relation_below references layer,
+          constraint relation_pair unique (above_id, below_id),
+          check (above_id <> below_id));
+        create index relation_by_below on relation (below_id, id)
+        """,
+    ),
   ]
 }
 

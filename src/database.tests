@@ -41,6 +41,8 @@ test "the database refuses a write that would spoil the records, whoever sends i
     expect refusal("update pottery_type set last_year = first_year - 1")
       == :constraint("pottery_type_check")
     expect refusal("update phase set last_year = first_year - 1") == :constraint("phase_check")
+    expect refusal("insert into relation (above_id, below_id) values (1, 1)")
+      == :constraint("relation_check")
     expect refusal("update piece set fragments = 2") is none
   })
 }
@@ -83,6 +85,19 @@ test "a find isn't lost if its layer or its type is being deleted" {
 
     total = director().get("/tables/type-by-phase").int_at("total")
     expect (statuses, total) == ([201, 409], 12) or (statuses, total) == ([400, 204], 0)
+  })
+}
+
+test "a relation isn't left without a layer that's being deleted" {
+  with_server(() => {
+    _ = (dig.add_layer("12A"), dig.add_layer("12B"))
+    statuses = race(
+      director().new_request("POST", "/relations", dig.relation_body(1, 2)),
+      director().new_request("DELETE", each("/layers/1", "/layers/2"), ""),
+    )
+
+    stored = director().get("/relations").int_at("items.size")
+    expect (statuses, stored) == ([201, 409], 1) or (statuses, stored) == ([400, 204], 0)
   })
 }
 

@@ -60,6 +60,14 @@ pub fn add_layer(name: Str, phase_id: Int? = none, pit_id: Int? = none) -> Int {
   id
 }
 
+pub fn relation_body(above_id: Int, below_id: Int) -> Text {
+  json.object().put("above_id", above_id).put("below_id", below_id).finish()
+}
+
+pub fn relate(above_id: Int, below_id: Int) -> Int {
+  created_id(director().post("/relations", relation_body(above_id, below_id)))
+}
+
 pub fn find_body(layer_id: Int, type_id: Int, fragments: Int, intrusive: Bool = false) -> Text {
   json.object()
     .put("layer_id", layer_id)

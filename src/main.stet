@@ -20,6 +20,7 @@ import ./layers
 import ./phases
 import ./pits
 import ./pottery_types
+import ./relations
 import ./type_table
 import ./vessels
 
@@ -29,6 +30,7 @@ fn add_routes(edit router: http.Router<Bearer>) {
   phases.add_routes(edit router)
   pits.add_routes(edit router)
   layers.add_routes(edit router)
+  relations.add_routes(edit router)
   finds.add_routes(edit router)
   dates.add_routes(edit router)
   vessels.add_routes(edit router)

@@ -20,6 +20,8 @@ fn set_up_team(name: Str) -> Customer {
   vessel_id = dig.add_vessel(name, pieces)
   expect cal.put("/vessels/{vessel_id}", dig.vessel_body(name, pieces)).status() == 200
 
+  _ = dig.relate(dig.add_layer("{name} upper"), layer_id)
+
   // With no finds to hold it, only the caller's role keeps this layer in its phase. It has to come
   // before the spare layer, or the test of roles doesn't try to delete it.
   _ = dig.add_layer("{name} empty", phase_id)
@@ -32,7 +34,10 @@ fn set_up_team(name: Str) -> Customer {
     people: [dee, cal, rae],
     refused: [
       (rae, "POST PUT PATCH DELETE /*"),
-      (cal, "POST PUT PATCH DELETE /* except /pits/* /layers /layers/:id /finds/* /vessels/*"),
+      (
+        cal,
+        "POST PUT PATCH DELETE /* except /pits/* /layers /layers/:id /relations/* /finds/* /vessels/*",
+      ),
       (cal, "/accounts/*"),
       (rae, "/accounts/*"),
     ],
@@ -43,6 +48,7 @@ fn set_up_team(name: Str) -> Customer {
       ([cal, rae], "select id, phase_id from layer where phase_id is not null"),
       ([rae], "select * from pit"),
       ([rae], "select * from layer"),
+      ([rae], "select * from relation"),
       ([rae], "select * from find"),
       ([rae], "select * from vessel"),
       ([rae], "select * from piece"),

@@ -1,9 +1,11 @@
 // The order of the layers in the ground. A dig may be thousands of layers deep, with many routes
 // down, so nothing here recurses, and each search passes through a layer only once.
+import json { Json }
 import sql { Row }
 
 // One layer lies over another.
 pub data Relation { above_id: Int, below_id: Int }
+pub Relation is Json
 pub Relation is Row
 
 // The layers that lie directly over each one.

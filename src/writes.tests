@@ -23,6 +23,7 @@ pub fn of_records() -> List<Write> {
     post("/phases", `{"name":"Ruin","first_year":1820,"last_year":1860}`),
     post("/pits", `{"name":"Privy"}`),
     post("/layers", `{"name":"14"}`),
+    post("/relations", dig.relation_body(3, 1)),
     post("/finds", find_body(1, 1, 12)),
     post("/vessels", vessel_body("Bowl", [(4, 2), (5, 1)])),
     post("/accounts", `{"name":"cal","role":"cataloger"}`),
@@ -37,6 +38,7 @@ pub fn of_records() -> List<Write> {
     delete("/phases/:id", 2),
     delete("/pits/:id", 2),
     delete("/layers/:id", 5),
+    delete("/relations/:id", 1),
     delete("/finds/:id", 7),
     delete("/vessels/:id", 1),
     delete("/accounts/:id", 1),
@@ -53,14 +55,14 @@ pub fn all() -> List<Write> { of_records() + [new_token()] }
 pub fn set_up() {
   dig.add_farmstead()
   _ = (dig.add_type("Spare", 1600, 1700), dig.add_phase("Spare", 1600, 1700), dig.add_pit("Spare"))
-  _ = (dig.add_layer("Spare"), dig.add_vessel("Spare", [(1, 1)]))
+  _ = (dig.add_layer("Spare"), dig.relate(1, 2), dig.add_vessel("Spare", [(1, 1)]))
   _ = dig.add_member("rae", "researcher")
 }
 
 pub fn Write.path(self) -> Text { @route.replace(":id", "{@id}") }
 
 pub fn records() -> List<Text> {
-  ["types", "phases", "pits", "layers", "finds", "vessels", "accounts"].map(
+  ["types", "phases", "pits", "layers", "relations", "finds", "vessels", "accounts"].map(
     kind => director().get("/{kind}").json_at("items")
   )
 }

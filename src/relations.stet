@@ -1,0 +1,71 @@
+// A relation says that one layer lies over another.
+import error
+import json { Json }
+import sql { Row }
+import server/db { Page, Tx }
+import server/http { Created }
+import server/row
+import server/row_ids { Id }
+import server/verbs { Verbs }
+import ./access { Bearer, Cataloger, Member, Relations }
+import ./paging { Paging }
+import ./sequence { Relation }
+
+pub fn add_routes(edit router: http.Router<Bearer>) {
+  router.read("GET /relations", list_relations)
+  router.change("POST /relations", add_relation)
+  router.change("DELETE /relations/:id", delete_relation)
+}
+
+data Recorded is Json, Row { id: Id<Relations>, above_id: Int, below_id: Int }
+
+data Filter is http.Query { above_id: Int?, below_id: Int? }
+
+fn list_relations(member: Member, filter: Filter, paging: Paging) -> Page<Recorded> {
+  var relations = access.relations(member)
+  if filter.above_id is some(above_id) { relations = relations.where("above_id = {above_id}") }
+  if filter.below_id is some(below_id) { relations = relations.where("below_id = {below_id}") }
+  db.page<Recorded>(relations, "id", paging.page())
+}
+
+pub fn read_all(member: Member, edit tx: Tx) -> List<Relation> {
+  tx.all<Relation>("select above_id, below_id from {access.relations(member)}")
+}
+
+// The transaction is serializable, so it runs again if a relation that it didn't see is saved
+// first.
+fn add_relation(cataloger: Cataloger, edit tx: Tx, new: Relation) -> Created<Recorded> {
+  member = cataloger.caller
+  _ = error.check_field("above_id", layer_name(member, edit tx, new.above_id), "isn't a layer")
+  _ = error.check_field("below_id", layer_name(member, edit tx, new.below_id), "isn't a layer")
+  if sequence.loop_closed_by(read_all(member, edit tx), new) is some(layers) {
+    fail loop_refusal(member, edit tx, layers)
+  }
+
+  Created(row.required(tx.execute_one<Recorded>("""
+    insert into {access.relations_to_change(cataloger)} (above_id, below_id)
+    values ({new.above_id}, {new.below_id}) returning *
+    """)))
+}
+
+fn layer_name(member: Member, edit tx: Tx, id: Int) -> Text? {
+  tx.one<Text>("select name from {access.layers(member)} where id = {id}")
+}
+
+const most_named = 20
+
+// The names go in a sentence for the caller, which keeps them out of the log.
+fn loop_refusal(member: Member, edit tx: Tx, layers: [Int]) -> error.Error {
+  var names =
+    layers.first_items(most_named).map(id => "\"{row.required(layer_name(member, edit tx, id))}\"")
+  if layers.size > most_named { names.push("others") }
+  error.with_sentence(
+    error.conflict("That would put a layer beneath itself."),
+    `That would put a layer beneath itself, by this loop: {layers}.`,
+    [("layers", names.join(" over "))],
+  )
+}
+
+fn delete_relation(cataloger: Cataloger, edit tx: Tx, id: Int) {
+  tx.must_change("delete from {access.relations_to_change(cataloger)} where id = {id}")
+}
