@@ -41,3 +41,49 @@ test "just the relations that would close a loop are found to" (tried: [(LayerId
     if found is none { pairs.push((above, below)) }
   }
 }
+
+fn date_and_source(layers: [Int], pairs: [(Int, Int)], dates: [(Int, Year)]) -> (Int, Int)? {
+  own = Map.of_pairs(dates)
+  dated = try date_of(layers, own, latest_beneath(of_pairs(pairs), own))
+  (dated.year, dated.layer_id)
+}
+
+test date_and_source {
+  [], [], []                                       => none
+  [1], [(2, 1)], [(2, 1775)]                       => none
+  [1], [(2, 1)], [(1, 1600), (2, 1775)]            => (1600, 1)
+  [3], [(3, 2), (2, 1)], [(1, 1775), (3, 1600)]    => (1775, 1)
+  [3], [(3, 2), (2, 1)], [(1, -20_000)]            => (-20_000, 1)
+  [3], [(3, 2), (2, 1)], [(1, 1775), (3, 1775)]    => (1775, 3)
+  [3], [(3, 2), (2, 1)], [(2, 1775), (1, 1775)]    => (1775, 1)
+  [3], [(3, 1), (1, 2)], [(2, 1775), (1, 1775)]    => (1775, 1)
+  [4, 3], [(3, 1)], [(1, 1775), (3, 1600), (4, 1775)] => (1775, 4)
+  [4, 3], [(4, 3), (3, 1)], [(1, 1775), (4, 1775), (3, 1775)] => (1775, 3)
+  [3, 4], [(3, 2), (4, 1)], [(2, 1775), (1, 1775)] => (1775, 1)
+}
+
+type Decade = Int where 0 <= it < 3
+
+test "a date by sequence is the best of all that can be reached" (
+  tried: [(LayerId, LayerId); 10],
+  decades: [Decade?; 7],
+  deposit: [LayerId; 2],
+) {
+  var pairs = List<(Int, Int)>()
+  for (above, below) in tried {
+    if distance(pairs, below, above) is none { pairs.push((above, below)) }
+  }
+
+  layers = deposit.map(id => Int(id))
+  reached = List
+    .filled_by(7, at => at + 1)
+    .filter(id => layers.any(from => distance(pairs, from, id) is not none))
+  expect with_all_beneath(of_pairs(pairs), layers) == Set.of(reached)
+
+  var dates = List<(Int, Year)>()
+  for at, decade in decades { dates.push((at + 1, 1760 + 10 * (decade else continue))) }
+  best = dates
+    .filter(((id, _)) => reached.has(id))
+    .min_by(((id, year)) => (-year, not layers.has(id), id))
+  expect date_and_source(layers, pairs, dates) == best.map(((id, year)) => (Int(year), id))
+}
