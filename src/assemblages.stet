@@ -26,6 +26,14 @@ pub fn layers_in(member: Member, kind: Kind, ids: [Int]) -> sql.Rows<Layers> {
   access.layers(member).where("{deposit_id(kind)} = any({ids})")
 }
 
+pub data Placed { layer_id: Int, deposit_id: Int? }
+pub Placed is Row
+
+// Each of `layers`, with its deposit of this kind.
+pub fn read_layers(edit tx: Tx, kind: Kind, layers: sql.Rows<Layers>) -> List<Placed> {
+  tx.all<Placed>("select layer.id as layer_id, {deposit_id(kind)} as deposit_id from {layers}")
+}
+
 data FindRow is Row {
   deposit_id: Int?,
   type_id: Int,

@@ -69,6 +69,20 @@ test "look-alike and blank names from before they were refused are kept, and tol
   })
 }
 
+test "a database from before relations were recorded opens with none" {
+  inserts: List<Sql> = [
+    "insert into layer (name) values ('Yard')",
+    "insert into pottery_type (name, first_year, last_year) values ('Delft', 1600, 1802)",
+    "insert into find (layer_id, type_id, fragments, intrusive) values (1, 1, 40, false)",
+  ]
+
+  test_db.run(main.main, Migrations.steps[..12], inserts: inserts, () => {
+    expect director().get("/relations").json_at("items") == "[]"
+    expect director().get("/dates/layers/1").json_at("by_sequence")
+      == `{"earliest_date":1600,"layer_id":1}`
+  })
+}
+
 // Sends two requests at once, and returns their statuses.
 fn race(one: Call, other: Call) -> List<Int> {
   calls = [one, other]

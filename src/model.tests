@@ -16,6 +16,7 @@ pub data Model {
   phases: Map<Int, Span> = Map(),
   pits: List<Int> = [],
   layers: Map<Int, Layer> = Map(),
+  relations: Map<Int, (Int, Int)> = Map(),  // a layer, and one that it lies over
   finds: Map<Int, Find> = Map(),
   vessels: Map<Int, Vessel> = Map(),
 }
@@ -71,6 +72,30 @@ fn Model.trusted_years(self, layers: [Int]) -> Map<Int, Span> {
   trusted
 }
 
+fn Model.earliest_date(self, layers: [Int]) -> Int? {
+  @trusted_years(layers).values().map(span => span.0).max()
+}
+
+// The layers that are one or more relations down from these, in order of id.
+fn Model.beneath(self, layers: [Int]) -> List<Int> {
+  var found = List<Int>()
+  for _ in 0..@relations.size {
+    for (above, below) in @relations.values() {
+      if layers.has(above) or found.has(above) { found.push_unique(below) }
+    }
+  }
+
+  found.sorted()
+}
+
+// A deposit's `by_sequence`, as JSON.
+fn Model.by_sequence(self, layers: [Int]) -> Text {
+  candidates = layers + @beneath(layers)
+  date = @earliest_date(candidates)
+  source: Int? = candidates.first_where(id => date is not none and @earliest_date([id]) == date)
+  "\{\"earliest_date\":{json.encode(date)},\"layer_id\":{json.encode(source)}}"
+}
+
 // A layer's flag, as JSON.
 fn Model.flag(self, id: Int) -> Text? {
   layer = @layers[id]
@@ -101,12 +126,16 @@ fn Model.expect_dates(self, kind: Str, ids: [Int], layers_of: fn(Int) -> List<In
   expect list.int_at("items.size") == ids.size
   for at, id in ids {
     (path, layers) = ("items.{at}", layers_of(id))
-    earliest = @trusted_years(layers).values().map(span => span.0).max().map(year => "{year}")
+    earliest = @earliest_date(layers).map(year => "{year}")
     expect list.int_at("{path}.id") == id
     expect list.json_at("{path}.earliest_date") == (earliest else "null")
+    expect list.json_at("{path}.by_sequence") == @by_sequence(layers)
     for unit in ["fragments", "vessels"] { @expect_figures(list, "{path}.{unit}", layers, unit) }
 
     expect list.json_at("{path}.flags") == @flags(layers)
+
+    // By itself, a deposit is dated from only the layers that are beneath it.
+    expect director().get("/dates/{kind}/{id}").body == list.json_at(path)
   }
 }
 
@@ -144,13 +173,16 @@ pub fn Model.expect_reports(self) {
   for unit in ["fragments", "vessels"] { @expect_table(unit) }
 }
 
-// Whether each record has those that it needs, each vessel is of one type, and the vessels hold no
-// more fragments than were counted.
+// Whether each record has those that it needs, no layer is beneath itself, no relation is repeated,
+// each vessel is of one type, and the vessels hold no more fragments than were counted.
 pub fn Model.is_sound(self) -> Bool {
   @layers.all((_, layer) => {
     (layer.phase_id.map(id => @phases.has(id)) else true)
       and (layer.pit_id.map(id => @pits.has(id)) else true)
   })
+    and @relations.all((_, pair) => @layers.has(pair.0) and @layers.has(pair.1))
+    and @layers.all((id, _) => not @beneath([id]).has(id))
+    and Set.of(@relations.values()).size == @relations.size
     and @finds.all((_, find) => @layers.has(find.layer_id) and @types.has(find.type_id))
     and @vessels.all(
       (_, vessel) => vessel.pieces.all((id, _) => @finds.get(id)?.type_id == vessel.type_id)

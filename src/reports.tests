@@ -32,7 +32,15 @@ type Few = Int where 1 <= it <= 9
 
 data Layer { phase: Phase?, pit: Pit? }
 data Find { layer: LayerIndex, ware: Ware, fragments: Few, intrusive: Bool, pot: Pot? }
-data Site { layers: [Layer; 4], finds: [Find?; 14] }
+data Site { layers: [Layer; 4], finds: [Find?; 14], relations: [(LayerIndex, LayerIndex); 5] }
+
+// Records a relation in the model, whether or not it should be refused, and sends it to the server.
+fn relate(edit records: Model, sender: TestClient, above_id: Int, below_id: Int) -> Reply {
+  reply = sender.post("/relations", dig.relation_body(above_id, below_id))
+  records.relations[if reply.status() == 201 { reply.int_at("id") } else { 0 }] =
+    (above_id, below_id)
+  reply
+}
 
 // Every id is one more than a position.
 fn enter(site: Site) -> Model {
@@ -55,6 +63,13 @@ fn enter(site: Site) -> Model {
     (phase_id, pit_id) =
       (layer.phase.map(phase => Int(phase) + 1), layer.pit.map(pit => Int(pit) + 1))
     entered.layers[dig.add_layer("{at + 1}", phase_id, pit_id)] = model.Layer { phase_id, pit_id }
+  }
+
+  for (above, below) in site.relations {
+    var related = copy entered
+    status = relate(edit related, director(), above + 1, below + 1).status()
+    expect status == if related.is_sound() { 201 } else { 409 }
+    if status == 201 { entered = related }
   }
 
   var vessels = Map<Text, List<(Int, Int)>>()
@@ -109,6 +124,8 @@ type Revision =
   | move_layer(layer: Pick, pit: Pick?)
   | regroup_layer(layer: Pick, phase: Pick?)
   | delete_layer(Pick)
+  | add_relation(above: Pick, below: Pick)
+  | delete_relation(Pick)
   | delete_pit(Pick)
   | redate_type(ware: Pick, like: Ware)
   | delete_type(Pick)
@@ -195,6 +212,13 @@ fn send(edit records: Model, sender: TestClient, revision: Revision, name: Str) 
       id = try pick(layers, layer)
       records.layers.retain((other, _) => other != id)
       sender.delete("/layers/{id}")
+    }
+    :add_relation(above, below) =>
+      relate(edit records, sender, try pick(layers, above), try pick(layers, below))
+    :delete_relation(relation) => {
+      id = try pick(records.relations.keys(), relation)
+      records.relations.retain((other, _) => other != id)
+      sender.delete("/relations/{id}")
     }
     :delete_pit(pit) => {
       id = try pick(records.pits, pit)
@@ -309,6 +333,7 @@ test "every report agrees after each kind of revision, and each kind of refusal"
       Layer { phase: none, pit: none },
     ],
     finds: [none; 14],
+    relations: [(1, 2), (2, 0), (3, 2), (0, 3), (1, 2)],  // The last two are refused.
   }
 
   site.finds[0] = Find { layer: 0, ware: :delft, fragments: 5, intrusive: false, pot: :first }
@@ -327,11 +352,14 @@ test "every report agrees after each kind of revision, and each kind of refusal"
     :delete_phase(0),
     :add_vessel(Joining { find: 1, fragments: 3, others: [0, none] }),
     :replace_vessel(0, Joining { find: 1, fragments: 4, others: [none, none] }),
+    :add_relation(0, 1),
+    :add_relation(2, 0),
   ]
 
   corrections: List<Revision> = [
     :add_find(0, 4, 6),  // so that a late type has two finds in one layer
     :toggle_intrusive(3),
+    :add_relation(3, 0),
     :redate_type(1, :borderware),
     :move_find(1, 2),
     :retype_find(2, 2),
@@ -343,6 +371,7 @@ test "every report agrees after each kind of revision, and each kind of refusal"
     :regroup_layer(3, 0),
     :regroup_layer(2, none),
     :delete_phase(1),
+    :delete_relation(0),
     :delete_layer(1),
     :add_vessel(Joining { find: 1, fragments: 2, others: [0, none] }),
     :replace_vessel(0, Joining { find: 4, fragments: 4, others: [none, none] }),
@@ -354,6 +383,6 @@ test "every report agrees after each kind of revision, and each kind of refusal"
 
   with_server(() => {
     expect revise(site, refusals + corrections + [:recount_find(4, 3)])
-      == [0, 1, 2, 3, 4, 5, 6, 7, 28]
+      == [0, 1, 2, 3, 4, 5, 6, 7, 8, 9, 32]
   })
 }

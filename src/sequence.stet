@@ -60,6 +60,7 @@ pub fn with_all_beneath(relations: [Relation], layers: [Int]) -> Set<Int> {
 
 // A year, and the layer that it comes from.
 pub data Dated { year: Year, layer_id: Int }
+pub Dated is Row
 
 // The later year wins, and in a tie, the lower id.
 fn Dated.beats(self, rival: Dated?) -> Bool {
