@@ -64,7 +64,7 @@ fn date_each(member: Member, edit tx: Tx, kind: Kind, deposits: [Deposit]) -> Li
   all_pieces = assemblages.read_pieces(member, edit tx, kind, layers)
   placed = assemblages.read_layers(edit tx, kind, layers)
   ground = strata.read(member, edit tx, placed.map(layer => layer.layer_id))
-  all_flags = flags.among(member, edit tx, layers)
+  all_flags = flags.among(member, edit tx, layers, ground)
   deposits.map(deposit => {
     finds = all_finds.get(deposit.id) else []
     pieces = all_pieces.get(deposit.id) else []

@@ -20,7 +20,8 @@ fn set_up_team(name: Str) -> Customer {
   vessel_id = dig.add_vessel(name, pieces)
   expect cal.put("/vessels/{vessel_id}", dig.vessel_body(name, pieces)).status() == 200
 
-  _ = dig.relate(dig.add_layer("{name} upper"), layer_id)
+  upper_id = dig.add_layer("{name} upper", phase_id)
+  _ = created_id(cal.post("/relations", dig.relation_body(upper_id, layer_id)))
 
   // With no finds to hold it, only the caller's role keeps this layer in its phase. It has to come
   // before the spare layer, or the test of roles doesn't try to delete it.

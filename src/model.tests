@@ -96,30 +96,63 @@ fn Model.by_sequence(self, layers: [Int]) -> Text {
   "\{\"earliest_date\":{json.encode(date)},\"layer_id\":{json.encode(source)}}"
 }
 
-// A layer's flag, as JSON.
-fn Model.flag(self, id: Int) -> Text? {
-  layer = @layers[id]
-  (start, end) = @phases[try layer.phase_id]
-  trusted = @trusted_years([id])
-  (problem, type_ids) = if (try trusted.values().map(span => span.0).max()) > end {
-    ("finds_too_late", trusted.keys().filter(type_id => trusted[type_id].0 > end))
-  } else if (try trusted.values().map(span => span.1).max()) < start {
-    ("finds_too_early", trusted.keys())
-  } else {
-    return none
-  }
+data Fault { problem: Str, type_ids: List<Int>, below_id: Int? = none }
 
-  json.object()
-    .put("layer_id", id)
-    .put("layer_name", "{id}")
-    .put("pit_id", layer.pit_id)
-    .put("phase_id", layer.phase_id)
-    .put("problem", problem)
-    .put("type_ids", type_ids)
-    .finish()
+fn Model.types_after(self, id: Int, end: Int) -> List<Int> {
+  trusted = @trusted_years([id])
+  trusted.keys().filter(type_id => trusted[type_id].0 > end)
 }
 
-fn Model.flags(self, layers: [Int]) -> Text { "[{layers.filter_map(id => @flag(id)).join(",")}]" }
+fn Model.own_fault(self, id: Int, start: Int, end: Int) -> Fault? {
+  trusted = @trusted_years([id])
+  if (try trusted.values().map(span => span.0).max()) > end {
+    Fault { problem: "finds_too_late", type_ids: @types_after(id, end) }
+  } else if (try trusted.values().map(span => span.1).max()) < start {
+    Fault { problem: "finds_too_early", type_ids: trusted.keys() }
+  } else {
+    none
+  }
+}
+
+// Of the layers beneath this one whose year is after `end`, the latest, and then the lowest id.
+fn Model.later_beneath(self, id: Int, end: Int, year_of: fn(Int) -> Int?) -> Int? {
+  later =
+    @beneath([id]).filter_map(below => (try year_of(below), below)).filter(pair => pair.0 > end)
+  later.min_by(((year, below)) => (-year, below))?.1
+}
+
+// A layer's flags, as JSON.
+fn Model.flags_of(self, id: Int) -> List<Text> {
+  layer = @layers[id]
+  (start, end) = @phases[layer.phase_id else return []]
+  var faults = List<Fault>()
+  if @own_fault(id, start, end) is some(fault) { faults.push(fault) }
+  if @later_beneath(id, end, below => @earliest_date([below])) is some(below_id) {
+    faults.push(Fault {
+      problem: "over_later_finds",
+      type_ids: @types_after(below_id, end),
+      below_id,
+    })
+  }
+
+  if @later_beneath(id, end, below => @phases[try @layers[below].phase_id].0) is some(below_id) {
+    faults.push(Fault { problem: "over_later_phase", type_ids: [], below_id })
+  }
+
+  faults.map(fault => {
+    json.object()
+      .put("layer_id", id)
+      .put("layer_name", "{id}")
+      .put("pit_id", layer.pit_id)
+      .put("phase_id", layer.phase_id)
+      .put("problem", fault.problem)
+      .put("type_ids", fault.type_ids)
+      .put("below_id", fault.below_id)
+      .finish()
+  })
+}
+
+fn Model.flags(self, layers: [Int]) -> Text { "[{layers.flat_map(id => @flags_of(id)).join(",")}]" }
 
 fn Model.expect_dates(self, kind: Str, ids: [Int], layers_of: fn(Int) -> List<Int>) {
   list = director().get("/dates/{kind}")

@@ -1,13 +1,14 @@
-// Whether a layer's finds fit the phase that it was put in.
+// Whether a layer's finds, and the layers beneath it, fit the phase that it was put in.
 import json { Json }
 import ./dating { Tally }
+import ./sequence { Dated }
 import ./years { Years }
 
-pub type Problem = finds_too_late | finds_too_early
+pub type Problem = finds_too_late | finds_too_early | over_later_finds | over_later_phase
 pub Problem is Json
 
-// `type_ids` are the types that show the problem.
-pub data Disagreement { problem: Problem, type_ids: List<Int> }
+// `type_ids` are the types that show the problem, and `below_id` is the layer beneath that does.
+pub data Disagreement { problem: Problem, type_ids: List<Int>, below_id: Int? = none }
 
 spec fn is_evidence(find: Tally) -> Bool { not find.intrusive and find.years is not none }
 
@@ -21,8 +22,10 @@ spec fn is_too_early(find: Tally, phase: Years) -> Bool {
 
 spec fn types_at_fault(finds: [Tally], phase: Years, problem: Problem) -> [Int] {
   match problem {
-    :finds_too_late => finds.filter(find => is_too_late(find, phase)).map(find => find.type_id)
+    :finds_too_late | :over_later_finds =>
+      finds.filter(find => is_too_late(find, phase)).map(find => find.type_id)
     :finds_too_early => finds.filter(find => is_too_early(find, phase)).map(find => find.type_id)
+    :over_later_phase => []
   }
 }
 
@@ -33,6 +36,10 @@ pub fn disagreement(finds: [Tally], phase: Years) -> Disagreement? {
   claim (result?.problem == :finds_too_early)
     == (finds.any(find => is_evidence(find))
       and finds.all(find => not is_evidence(find) or is_too_early(find, phase)))
+
+  claim if result is some(found) {
+    found.problem is :finds_too_late | :finds_too_early and found.below_id is none
+  }
 
   // It names the type of each find that shows the problem, and no other, in order of id.
   claim if result is some(found) {
@@ -59,6 +66,28 @@ pub fn disagreement(finds: [Tally], phase: Years) -> Disagreement? {
 
   if has_fit or early.is_empty() { return none }
   Disagreement { problem: :finds_too_early, type_ids: early.sorted() }
+}
+
+// `finds` are those of a layer beneath. They count against the phase if they'd be too late for it
+// in the layer itself.
+pub fn over_later_finds(below_id: Int, finds: [Tally], phase: Years) -> Disagreement? {
+  claim (result is not none) == (dating.earliest_date(finds) is some(year) and year > phase.last)
+  claim if result is some(found) {
+    found.problem == :over_later_finds
+      and found.below_id == below_id
+      and found.type_ids.is_sorted()
+      and is_permutation(found.type_ids, types_at_fault(finds, phase, :over_later_finds))
+  }
+
+  found = try disagreement(finds, phase)
+  if found.problem != :finds_too_late { return none }
+  Disagreement { problem: :over_later_finds, type_ids: found.type_ids, below_id }
+}
+
+// `start` is the first year of the phase of a layer beneath.
+pub fn over_later_phase(start: Dated, phase: Years) -> Disagreement? {
+  if start.year <= phase.last { return none }
+  Disagreement { problem: :over_later_phase, type_ids: [], below_id: start.layer_id }
 }
 
 // A layer that can't have been laid down until after its phase never goes unnoticed.

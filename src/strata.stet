@@ -7,7 +7,11 @@ import ./sequence { Dated }
 import ./years { Year }
 
 // Each of these is by layer id, and is only complete for the layers that were asked for.
-pub data Strata { earliest_dates: Map<Int, Year>, latest_finds_beneath: Map<Int, Dated> }
+pub data Strata {
+  earliest_dates: Map<Int, Year>,
+  latest_finds_beneath: Map<Int, Dated>,
+  latest_phase_beneath: Map<Int, Dated>,  // by its first year
+}
 
 pub fn read(member: Member, edit tx: Tx, layer_ids: [Int]) -> Strata {
   order = relations.read_all(member, edit tx)
@@ -25,7 +29,16 @@ pub fn read(member: Member, edit tx: Tx, layer_ids: [Int]) -> Strata {
     group by layer.id
     """))
 
-  Strata { latest_finds_beneath: sequence.latest_beneath(order, earliest_dates), earliest_dates }
+  phase_starts = by_layer(tx.all<Dated>("""
+    select layer.id as layer_id, first_year as year
+    from {layers} join {access.phases(member)} on phase.id = layer.phase_id
+    """))
+
+  Strata {
+    latest_finds_beneath: sequence.latest_beneath(order, earliest_dates),
+    latest_phase_beneath: sequence.latest_beneath(order, phase_starts),
+    earliest_dates,
+  }
 }
 
 fn by_layer(rows: [Dated]) -> Map<Int, Year> { Map.of(rows, row => (row.layer_id, row.year)) }

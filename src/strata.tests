@@ -77,23 +77,90 @@ test "in a tie, a date is from the deposit's own layer, and otherwise from the l
   })
 }
 
+// Each flag, as "layer problem type_ids below_id".
+fn all_flags() -> List<Text> {
+  reply = director().get("/flags")
+  List.filled_by(reply.int_at("items.size"), at => {
+    fields = ["layer_name", "problem", "type_ids", "below_id"]
+    fields.map(field => reply.json_at("items.{at}.{field}").replace(`"`, "")).join(" ")
+  })
+}
+
+test "a layer is flagged for the finds and the phase of one beneath it" {
+  with_server(() => {
+    add_whole_sequence()
+    yard = `"layer_id":4,"layer_name":"Yard","pit_id":null,"phase_id":1`
+    flagged = `[{`
+      + yard
+      + `,"problem":"over_later_finds","type_ids":[2,3],"below_id":2},`
+      + `{`
+      + yard
+      + `,"problem":"over_later_phase","type_ids":[],"below_id":2}]`
+    expect director().get("/flags").json_at("items") == flagged
+    expect director().get("/dates/{each("layers/4", "phases/1")}").json_at("flags") == flagged
+    expect director().get("/dates/pits/1").json_at("flags") == "[]"
+  })
+}
+
+fn flags_if_tenancy_ends(year: Int) -> List<Text> {
+  expect director().patch("/phases/1", "\{\"last_year\":{year}}").status() == 200
+  all_flags()
+}
+
+test "what lies beneath has to begin after the phase's last year to be flagged" {
+  with_server(() => {
+    add_whole_sequence()
+    expect flags_if_tenancy_ends(1761) == ["Yard over_later_finds [2,3] 2"]
+    expect flags_if_tenancy_ends(1762) == ["Yard over_later_finds [3] 2"]
+    expect flags_if_tenancy_ends(1775).is_empty()
+    expect flags_if_tenancy_ends(1760)
+      == ["Yard over_later_finds [2,3] 2", "Yard over_later_phase [] 2"]
+  })
+}
+
+test "a layer may have all three flags or no finds, and each flag names the latest layer beneath" {
+  with_server(() => {
+    add_whole_sequence()
+    dig.assign_phase(Layer.yard.id(), none)
+    for layer in [Layer.path, Layer.turf] { dig.assign_phase(layer.id(), 1) }
+    dig.assign_phase(Layer.clay.id(), 2)
+    expect all_flags() == [
+      "Path finds_too_late [3] null",
+      "Path over_later_finds [2,3] 2",
+      "Path over_later_phase [] 2",
+      "Turf over_later_finds [2,3] 2",
+      "Turf over_later_phase [] 2",
+    ]
+
+    dig.assign_phase(Layer.clay.id(), dig.add_phase("Fire", 1762, 1775))
+    _ = add_find(Layer.path.id(), 4, 1)
+    expect all_flags()[3..] == ["Turf over_later_finds [3,4] 5", "Turf over_later_phase [] 3"]
+  })
+}
+
 fn mark_the_whiteware(intrusive: Bool) {
   expect director().patch("/finds/2", "\{\"intrusive\":{intrusive}}").status() == 200
 }
 
-test "a find dates all the layers over it, unless it's intrusive" {
+test "a find dates and flags all the layers over it, unless it's intrusive" {
   with_server(() => {
     add_whole_sequence()
     before = director().get("/dates/layers").body
     mark_the_whiteware(intrusive: false)
     for layer in Layer.all { expect layer.date() == from(:floor, 1820) }
+    expect all_flags() == [
+      "Floor finds_too_late [4] null",
+      "Fill over_later_finds [4] 1",
+      "Yard over_later_finds [4] 1",
+      "Yard over_later_phase [] 2",
+    ]
 
     mark_the_whiteware(intrusive: true)
     expect director().get("/dates/layers").body == before
   })
 }
 
-test "a relation that's deleted no longer dates the layers over it" {
+test "a relation that's deleted no longer dates or flags the layers over it" {
   with_server(() => {
     add_whole_sequence()
     cal = add_member("cal", "cataloger")
@@ -101,6 +168,7 @@ test "a relation that's deleted no longer dates the layers over it" {
     expect cal.delete("/relations/2").status() == 204
     expect Layer.yard.date() == from(:yard, 1600) and by_sequence("phases/1") == from(:floor, 1600)
     expect Layer.turf.date() == from(:path, 1775) and Layer.clay.date() == no_date
+    expect all_flags().is_empty()
 
     expect cal.delete("/layers/3").status() == 409
     expect cal.delete("/relations/3").status() == 204
