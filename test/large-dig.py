@@ -1,46 +1,12 @@
 #!/usr/bin/env python3
 """Runs the built server on the largest records that it takes, and on more layers than one page or
 one batch holds, entered by several catalogers at once."""
-import json
-import os
-import subprocess
-import time
-import urllib.error
-import urllib.request
 from concurrent.futures import ThreadPoolExecutor
 
-TOKEN = "the-admin-token-for-this-script"
+from server import call, every_page, run
+
 LAYERS = 1000  # as many as one vessel can be spread over
 FRAGMENTS = 1_000_000  # the most in one find
-
-
-def call(method, path, body=None):
-    request = urllib.request.Request(
-        os.environ["URL"] + path,
-        data=None if body is None else json.dumps(body, ensure_ascii=False).encode(),
-        headers={"authorization": f"Bearer {TOKEN}", "content-type": "application/json"},
-        method=method,
-    )
-    with urllib.request.urlopen(request, timeout=60) as reply:
-        return json.load(reply)
-
-
-def wait_for(server):
-    for _ in range(600):
-        assert server.poll() is None, "the server stopped"
-        try:
-            return call("GET", "/types")
-        except urllib.error.URLError:
-            time.sleep(0.1)
-    raise TimeoutError("the server didn't start")
-
-
-def every_page(path):
-    page = call("GET", path)
-    yield from page["items"]
-    while page.get("next"):
-        page = call("GET", f"{path}?after={page['next']}")
-        yield from page["items"]
 
 
 def figures(count):
@@ -83,13 +49,4 @@ def check():
     assert call("GET", "/tables/type-by-phase?count=vessels")["rows"][0]["counts"] == [1, 0]
 
 
-with open("server.log", "w") as log:
-    server = subprocess.Popen(
-        [os.environ["PROGRAM"]], env={**os.environ, "ADMIN_TOKEN": TOKEN}, stderr=log
-    )
-    try:
-        wait_for(server)
-        check()
-    finally:
-        server.terminate()
-        server.wait()
+run(check)

@@ -1,0 +1,112 @@
+#!/usr/bin/env python3
+"""Runs the built server on a dig that's 1,000 layers deep with many routes down, and then grows it
+to 5,000 layers and 10,000 relations. No request may take over 2 seconds."""
+import json
+import os
+import re
+import subprocess
+import time
+import urllib.error
+from concurrent.futures import ThreadPoolExecutor
+
+from server import call, every_page, run
+
+DEPTH = 1000
+
+
+def timed(method, path, body=None):
+    """Returns the reply's JSON, even if it's a refusal with 409."""
+    began = time.monotonic()
+    try:
+        reply = call(method, path, body)
+    except urllib.error.HTTPError as refusal:
+        assert refusal.code == 409, (method, path, refusal.code)
+        reply = json.load(refusal)
+    assert time.monotonic() - began < 2, (method, path)
+    return reply
+
+
+def add_layer(name):
+    return timed("POST", "/layers", {"name": name})["id"]
+
+
+def relate(pair):
+    return timed("POST", "/relations", {"above_id": pair[0], "below_id": pair[1]})
+
+
+def by_sequence(deposit):
+    dated = timed("GET", f"/dates/{deposit}")["by_sequence"]
+    return dated["earliest_date"], dated["layer_id"]
+
+
+def race_for_loops(catalogers):
+    for attempt in range(20):
+        x, y, z = (add_layer(f"{letter} {attempt}") for letter in "XYZ")
+        replies = list(catalogers.map(relate, [(x, y), (y, z), (z, x)]))
+        assert sum("id" in reply for reply in replies) == 2, replies
+    assert len(list(every_page("/relations"))) == 40
+
+
+def dig_two_wide(catalogers):
+    """Returns the layers of each level, from the bottom up."""
+    levels = [[add_layer(f"{level}{side}") for side in "ab"] for level in range(DEPTH)]
+    pairs = [(a, b) for lower, upper in zip(levels, levels[1:]) for a in upper for b in lower]
+    assert all("id" in reply for reply in catalogers.map(relate, pairs))
+
+    (source, neighbor), top = levels[0], levels[-1]
+    ware = timed("POST", "/types", {"name": "Pearlware", "first_year": 1775, "last_year": 1830})
+    timed("POST", "/finds", {"layer_id": source, "type_id": ware["id"], "fragments": 1})
+    assert [by_sequence(f"layers/{layer}") for layer in top] == [(1775, source)] * 2
+    assert by_sequence(f"layers/{neighbor}") == (None, None)
+
+    named = re.findall(r'"(\w+)"', relate((source, top[0]))["error"])
+    assert named[:2] == ["0a", "999a"]
+    assert [int(name[:-1]) for name in named[1:]] == list(range(999, 980, -1))
+    return levels
+
+
+def grow_to_full_size(catalogers, levels):
+    """Adds layers over the top of the dig, and puts all but the bottom one in too early a phase."""
+    (source, neighbor), top = levels[0], levels[-1]
+    early = timed("POST", "/phases", {"name": "Tenancy", "first_year": 1720, "last_year": 1760})["id"]
+    late = timed("POST", "/phases", {"name": "Quarter", "first_year": 1761, "last_year": 1810})["id"]
+    pit = timed("POST", "/pits", {"name": "Cellar"})["id"]
+
+    # One request for each of these would take over a minute.
+    statements = f"""
+        insert into layer (name) select 'Spread ' || n from generate_series(2061, 5000) n;
+        insert into relation (above_id, below_id)
+          select id, below from layer, unnest(array{top}) below where name like 'Spread%';
+        insert into find (layer_id, type_id, fragments, intrusive)
+          select layer.id, pottery_type.id, 1, true from layer, pottery_type, generate_series(1, 10);
+        update layer set pit_id = {pit}, phase_id = case id when {source} then {late} else {early} end
+        """
+    subprocess.run(["psql", "-q", "-c", statements, os.environ["DATABASE_URL"]], check=True)
+    shortcuts = [(level[0], source) for level in levels[2:86]]
+    assert all("id" in reply for reply in catalogers.map(relate, shortcuts))
+    assert len(list(every_page("/relations"))) == 10_000
+
+    layers = list(every_page("/dates/layers", timed))
+    over = [layer["id"] for layer in layers if layer["id"] > neighbor]
+    assert len(layers) == 5000 and len(over) == 4938
+    dated = {"earliest_date": 1775, "layer_id": source}
+    assert [layer["id"] for layer in layers if layer["by_sequence"] == dated] == [source] + over
+
+    flags = timed("GET", "/flags")["items"]
+    assert [(flag["layer_id"], flag["problem"], flag["below_id"]) for flag in flags] == [
+        (layer, problem, source) for layer in over for problem in ["over_later_finds", "over_later_phase"]
+    ]
+    assert flags == [flag for layer in layers for flag in layer["flags"]]
+    for deposit in [f"phases/{early}", f"pits/{pit}"]:
+        assert by_sequence(deposit) == (1775, source)
+        assert timed("GET", f"/dates/{deposit}")["flags"] == flags
+    assert "error" in relate((source, over[-1]))
+
+
+def check():
+    with ThreadPoolExecutor(3) as catalogers:
+        race_for_loops(catalogers)
+        grow_to_full_size(catalogers, dig_two_wide(catalogers))
+
+
+run(check)

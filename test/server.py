@@ -1,0 +1,51 @@
+"""Starts the built server and calls it, for the scripts in this folder."""
+import json
+import os
+import subprocess
+import time
+import urllib.error
+import urllib.request
+
+TOKEN = "the-admin-token-for-this-script"
+
+
+def call(method, path, body=None):
+    request = urllib.request.Request(
+        os.environ["URL"] + path,
+        data=None if body is None else json.dumps(body, ensure_ascii=False).encode(),
+        headers={"authorization": f"Bearer {TOKEN}", "content-type": "application/json"},
+        method=method,
+    )
+    with urllib.request.urlopen(request, timeout=60) as reply:
+        return json.load(reply)
+
+
+def wait_for(server):
+    for _ in range(600):
+        assert server.poll() is None, "the server stopped"
+        try:
+            return call("GET", "/types")
+        except urllib.error.URLError:
+            time.sleep(0.1)
+    raise TimeoutError("the server didn't start")
+
+
+def every_page(path, send=call):
+    page = send("GET", path)
+    yield from page["items"]
+    while page.get("next"):
+        page = send("GET", f"{path}?after={page['next']}")
+        yield from page["items"]
+
+
+def run(check):
+    with open("server.log", "w") as log:
+        server = subprocess.Popen(
+            [os.environ["PROGRAM"]], env={**os.environ, "ADMIN_TOKEN": TOKEN}, stderr=log
+        )
+        try:
+            wait_for(server)
+            check()
+        finally:
+            server.terminate()
+            server.wait()
