@@ -86,6 +86,13 @@ pub fn over_later_finds(below_id: Int, finds: [Tally], phase: Years) -> Disagree
 
 // `start` is the first year of the phase of a layer beneath.
 pub fn over_later_phase(start: Dated, phase: Years) -> Disagreement? {
+  claim (result is not none) == (start.year > phase.last)
+  claim if result is some(found) {
+    found.problem == :over_later_phase
+      and found.below_id == start.layer_id
+      and found.type_ids.is_empty()
+  }
+
   if start.year <= phase.last { return none }
   Disagreement { problem: :over_later_phase, type_ids: [], below_id: start.layer_id }
 }
@@ -132,4 +139,17 @@ pub proof fn an_intrusive_or_undated_find_changes_no_flag(
   require find.intrusive or find.years is none, before.size + after.size < 1 << 48
   claim disagreement(before + [find] + after, phase)?.problem
     == disagreement(before + after, phase)?.problem
+}
+
+// Nor do they raise or hide one in a layer that's over them.
+pub proof fn an_intrusive_or_undated_find_changes_no_flag_above(
+  before: [Tally],
+  find: Tally,
+  after: [Tally],
+  below_id: Int,
+  phase: Years,
+) {
+  require find.intrusive or find.years is none, before.size + after.size < 1 << 48
+  claim over_later_finds(below_id, before + [find] + after, phase)?.problem
+    == over_later_finds(below_id, before + after, phase)?.problem
 }
