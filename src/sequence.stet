@@ -61,7 +61,6 @@ pub fn loop_closed_by(relations: [Relation], new: Relation) -> List<Int>? {
   // Climb from the upper layer, and note the way back down from each layer that's reached.
   var reached: List<Int> = [new.above_id], step_down = Map<Int, Int>(), at = 0
   while at < reached.size {
-    invariant 0 <= at <= reached.size
     invariant every id: Int { reached.has(id) == (id == new.above_id or step_down.has(id)) }
     invariant every id in reached {
       id == new.above_id or is_beneath(relations, new.above_id, id)
@@ -75,14 +74,8 @@ pub fn loop_closed_by(relations: [Relation], new: Relation) -> List<Int>? {
     layer = reached[at]
     if layer == new.below_id { return loop_through(step_down, new) }
     aboves = over.get(layer) else []
-    spec before = reached
     for done, above in aboves {
-      invariant before.is_prefix_of(reached)
       invariant every id: Int { reached.has(id) == (id == new.above_id or step_down.has(id)) }
-      invariant every id in reached {
-        id == new.above_id or is_beneath(relations, new.above_id, id)
-      }
-
       invariant every id in aboves[..done] { reached.has(id) }
 
       if above == new.above_id or step_down.has(above) { continue }
@@ -146,17 +139,13 @@ pub fn latest_beneath(relations: [Relation], year_of: Map<Int, Year>) -> Map<Int
   over = overlying(relations)
   var latest = Map<Int, Dated>()
 
-  // The best go first, so that none is overtaken.
+  // Any order gives the same answer, but if the best go first, no layer is passed through twice.
   sources = year_of
     .map((layer_id, year) => Dated { year, layer_id })
     .sorted_by(dated => (-dated.year, dated.layer_id))
   prove every source in sources { year_of.get(source.layer_id) == source.year }
-  prove every layer_id, year in year_of { sources.has(Dated { year, layer_id }) }
   for at, source in sources {
-    invariant every upper, found in latest {
-      year_of.get(found.layer_id) == found.year and is_beneath(relations, found.layer_id, upper)
-    }
-
+    // What a layer has, the layers over it have too, so a later climb can stop there.
     invariant is_carried_up(relations, latest)
     invariant every earlier in sources[..at] {
       is_raised(relations, latest, earlier.layer_id, earlier)
@@ -229,11 +218,6 @@ fn carry_up(
     }
 
     invariant pending.has(source.layer_id) or is_raised(relations, latest, source.layer_id, source)
-    invariant every id, found in old latest { covers(latest.get(id), found.year, found.layer_id) }
-    invariant every id, found in latest {
-      (old latest).get(id) == found
-        or (found == source and is_beneath(relations, source.layer_id, id))
-    }
 
     aboves = over.get(layer) else []
     for done, above in aboves {
@@ -334,7 +318,7 @@ pub proof fn an_accepted_relation_puts_no_layer_beneath_itself(
   }
 }
 
-// That's so even if the layer that gives the date is in another pit or phase, or far below.
+// The layer that gives the date may be in another pit or phase, or far below.
 pub proof fn no_deposit_is_older_than_its_layers_or_those_beneath(
   relations: [Relation],
   dates: Map<Int, Year>,

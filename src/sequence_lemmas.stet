@@ -169,8 +169,6 @@ proof fn a_new_way_takes_the_new_relation(
       a_new_way_takes_the_new_relation(relations, new, relation.below_id, lower, steps - 1)
       if is_at_or_beneath(relations, lower, relation.below_id) {
         one_step_up(relations, relation.above_id, relation.below_id, lower)
-      } else {
-        one_step_up(relations, relation.above_id, relation.below_id, new.above_id)
       }
     }
   }
