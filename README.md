@@ -1,9 +1,9 @@
 # Dating layers by pottery
 
 An HTTP service for one excavation. It turns counts of pottery fragments into dates for layers, pits
-and phases, flags the deposits whose finds disagree with their phase, and makes type-by-phase tables
-of fragments or of rejoined vessels. It keeps its data in Postgres 14 or later, built with ICU as the
-usual packages are.
+and phases, dates them by their order in the ground too, flags the deposits whose finds or order
+disagree with their phase, and makes type-by-phase tables of fragments or of rejoined vessels. It
+keeps its data in Postgres 14 or later, built with ICU as the usual packages are.
 
 ## Running it
 
@@ -28,13 +28,33 @@ called by. The admin's token signs in as a director. This dates a first layer:
 
 Creamware wasn't made until after the phase ended, so the layer is flagged:
 
-    {"id":1,"name":"12A","earliest_date":1762,
+    {"id":1,"name":"12A","earliest_date":1762,"by_sequence":{"earliest_date":1762,"layer_id":1},
      "fragments":{"total":40,"dated":40,"mean_date":1723.5,
                   "without_intrusive":{"total":40,"dated":40,"mean_date":1723.5}},
      "vessels":{"total":1,"dated":1,"mean_date":1791.0,
                 "without_intrusive":{"total":1,"dated":1,"mean_date":1791.0}},
      "flags":[{"layer_id":1,"layer_name":"12A","pit_id":null,"phase_id":1,
-               "problem":"finds_too_late","type_ids":[2]}]}
+               "problem":"finds_too_late","type_ids":[2],"below_id":null}]}
+
+A layer is never older than what lies beneath it. This yard has only Delft, but it seals 12A:
+
+    api /layers --json '{"name": "Yard"}'
+    api /layers/2/phase -X PUT --json '{"phase_id": 1}'
+    api /finds --json '{"layer_id": 2, "type_id": 1, "fragments": 40}'
+    api /relations --json '{"above_id": 2, "below_id": 1}'
+    api /dates/layers/2
+
+Its own finds give 1600. By sequence it's 1762, from 12A, whose Creamware flags it:
+
+    {"id":2,"name":"Yard","earliest_date":1600,"by_sequence":{"earliest_date":1762,"layer_id":1},
+     "fragments":{…},"vessels":{…},
+     "flags":[{"layer_id":2,"layer_name":"Yard","pit_id":null,"phase_id":1,
+               "problem":"over_later_finds","type_ids":[2],"below_id":1}]}
+
+Now 12A can't be put over the yard. That gets 409:
+
+    api /relations --json '{"above_id": 1, "below_id": 2}'
+    {"error":"That would put a layer beneath itself, by this loop: \"12A\" over \"Yard\"."}
 
 ## Looking after it
 
@@ -59,12 +79,14 @@ Anyone who's signed in can read everything but the accounts.
 | `/phases` | director | `name`, `first_year`, `last_year` | |
 | `/pits` | cataloger | `name` | |
 | `/layers` | cataloger | `name`, and `pit_id` if it fills a pit | `pit_id`, `phase_id` |
+| `/relations` | cataloger | `above_id` and `below_id`: a layer, and one that it lies over | `above_id`, `below_id` |
 | `/finds` | cataloger | `layer_id`, `type_id`, `fragments`, `intrusive` (false if left out) | `layer_id`, `type_id` |
 | `/vessels` | cataloger | `name`, `pieces`: a list of `find_id` and `fragments` | `type_id`, `find_id` |
 | `/accounts` | director | `name`, `role` | |
 
 - `GET` lists them and `POST` adds one. On `/:id`, `PATCH` changes the fields that it's sent and
-  `DELETE` removes the record. A vessel is replaced whole, by `PUT`, and an account can't be edited.
+  `DELETE` removes the record. A vessel is replaced whole, by `PUT`. An account or a relation can't
+  be edited.
 - The director groups layers by `PUT /layers/:id/phase`, with a `phase_id` that may be null. Only the
   director may delete a layer that's in a phase. A cataloger gets 403, whether or not it has finds.
 - Catalogers may move finds and rename layers, even in a phase, since correcting the catalog is their
@@ -79,9 +101,19 @@ Anyone who's signed in can read everything but the accounts.
 
 | `GET` | What it has |
 |-|-|
-| `/dates/layers`, `/dates/pits`, `/dates/phases`, each also with `/:id` | The earliest date, the mean date by fragments and by vessels side by side, and the flags of the deposit's layers. `dated` is how much of the `total` a mean rests on. A date is null if nothing gives one |
-| `/flags` | Every flagged layer, with the types at fault. `finds_too_late`: one wasn't made until after the phase. `finds_too_early`: all had stopped being made before it. Intrusive and undated finds are ignored |
+| `/dates/layers`, `/dates/pits`, `/dates/phases`, each also with `/:id` | The earliest date, the date by sequence, the mean date by fragments and by vessels side by side, and the flags of the deposit's layers. `dated` is how much of the `total` a mean rests on. A date is null if nothing gives one |
+| `/flags` | Every flag, with its layer and the types at fault. Intrusive and undated finds are ignored |
 | `/tables/type-by-phase`, or with `?count=vessels` | A row for each type, whose `counts` follow the `columns`: the phases in order of time, and then the layers that have none |
+
+`by_sequence` has the latest of the earliest dates of the deposit's layers and all those beneath them,
+and the `layer_id` whose own finds give it. Both are null if nothing gives a date.
+
+| A flag's `problem` | What it means | `below_id` | `type_ids` |
+|-|-|-|-|
+| `finds_too_late` | One of the layer's types wasn't made until after its phase | null | Those types |
+| `finds_too_early` | All of them had stopped being made before it | null | Those types |
+| `over_later_finds` | A layer beneath has an earliest date after this one's phase | The one with the latest date | That layer's types that weren't made until after the phase |
+| `over_later_phase` | A layer beneath is in a phase that began after this one's ended | The one whose phase starts latest | Empty |
 
 `total`, `dated` and `mean_date` include the finds that are marked as intrusive. Beside them,
 `without_intrusive` has the same three figures with those finds left out, or 0, 0 and null if nothing
@@ -91,8 +123,8 @@ NOTES.md has the choices that were made where the brief is silent.
 
 ## What's proved, and what's tested
 
-**Proved,** for any finds that the functions in src/dating.stet, src/phasing.stet and
-src/tabulation.stet are given, whenever they return an answer:
+**Proved,** for any finds and relations that the functions in src/dating.stet, src/phasing.stet,
+src/sequence.stet and src/tabulation.stet are given, whenever they return an answer:
 - The earliest date is the latest starting year among the datable finds that aren't intrusive.
 - The mean date is the count-weighted mean of the types' middle years, to the nearest tenth, and
   never falls outside the years in which they were made.
@@ -101,8 +133,18 @@ src/tabulation.stet are given, whenever they return an answer:
 - `without_intrusive` follows those same rules for the finds and the pieces that aren't intrusive. An
   intrusive one never moves its figures. A vessel counts there once if any of the pieces that were
   given isn't intrusive, and otherwise not at all.
-- Finds disagree with a phase in just the two cases above. A flag names the type of each find that
-  shows the problem and no other, and always names at least one.
+- A layer's own finds disagree with its phase in just the first two cases above. Such a flag names
+  the type of each find that shows the problem and no other, and always names at least one.
+- A relation is found to close a loop just when it would. So adding one that isn't, to relations
+  that have no loop, puts no layer beneath itself.
+- Given each layer's earliest date, a date by sequence is the latest of the deposit's own and those
+  beneath, and names a layer that has it, with ties settled as NOTES.md says. It's never earlier than
+  any of those, and if there's no loop, no layer's date moves that of a layer beneath it.
+- Given each layer's date or its phase's first year, the layer that's picked from beneath another has
+  the latest, and the lowest id in a tie.
+- The picked layer's finds raise `over_later_finds` just when their earliest date is after the phase,
+  and it names just the late types. An intrusive or undated find neither raises nor hides it. The
+  picked first year raises `over_later_phase` just when it's after the phase.
 - The table has a row for each type that it's given, dated or not, and a column for each phase. A
   cell has the fragments of its type in its phase, or else counts each of those vessels once. The
   totals of the rows, the columns and the whole dig count in the same way, undated types included.
@@ -112,11 +154,14 @@ src/tabulation.stet are given, whenever they return an answer:
 The proofs begin with the counts that those functions are handed, and end before the reply is
 written. So these are only tested: which finds belong to a deposit or a column, that each is handed
 over with its own count, years and intrusive mark, which phase a layer is compared with, and that a
-flag names no type twice.
+flag names no type twice. So is what feeds the order of layers: which relations and layers are read,
+and each layer's earliest date as it's used there. The database works that out, so it's only tested
+that intrusive finds and undated types never move a date by sequence, or change which layer is picked.
 
 **Checked on every write,** by the database:
 - Vessels hold no more fragments than were counted, and a vessel's pieces are all of one type.
 - No record is deleted while another needs it.
+- No relation is recorded twice, or puts a layer directly over itself.
 - Two records of one kind, apart from accounts, never share a name (NOTES.md says which count as one).
 - A write that's made with a cataloger's access to layers can't set or change a layer's phase. It's
   proved that `access.layers_to_change` asks for this check, and tested that the check works. It
@@ -124,8 +169,13 @@ flag names no type twice.
 
 **Only tested:**
 - Storing the records, reading them for each report, the table's order, and the replies. Generated
-  digs are entered, and then corrected, moved, regrouped and deleted. After each step, the dates,
-  the flags and both tables are compared with a plain model.
+  digs are entered, and then corrected, moved, related, regrouped and deleted. After each step, the
+  dates, the flags and both tables are compared with a plain model.
+- That each new relation is checked for a loop, even against those that are sent at the same moment,
+  and which layers a refusal names. The server checks this and the database doesn't, so a relation
+  that's inserted by hand isn't checked.
+- That no request takes over 2 seconds on a dig of 5,000 layers and 10,000 relations that's 1,000
+  deep, with three catalogers at work.
 - The roles. Every route is tried as each role, while the test watches the tables that the role
   mustn't change, and each layer's phase.
 - That a cataloger can't delete a layer that's in a phase. Generated revisions are also sent by a
