@@ -2,7 +2,8 @@
 
 ## Open questions about the spec
 
-None.
+- Should a cataloger be able to merge two layers of the same phase? The phase would keep its finds
+  but lose a layer, which rule 7 forbids. So for now that gets 403, and the director has to do it.
 
 ## Rules that must always hold
 
@@ -19,13 +20,18 @@ None.
 6. No count is lost or used twice: a retry under the same key adds nothing, a type or a layer with
    finds can't be deleted, and vessels never hold more fragments than were counted.
 7. Only the director changes types and phases, or says which phase a layer is in. Nothing that a
-   cataloger sends changes which layers a phase has, even by deleting one. Researchers change nothing.
+   cataloger sends changes which layers a phase has, even by deleting one or merging it into another.
+   Researchers change nothing.
 8. A token that has been replaced, or whose account has been deleted, changes nothing more, even by
    a request that was already being sent.
-9. No layer ever lies beneath itself, even when catalogers write at the same moment.
+9. No layer ever lies beneath itself, even by a merge, or when catalogers write at the same moment.
 10. A layer's date by sequence is never earlier than its own earliest date or that of any layer
     beneath it, and no layer's finds move the date of a layer beneath it.
 11. Intrusive finds and undated types never move a date by sequence or raise a flag.
+12. A merge loses no fragment or vessel, and counts none twice: the whole dig's totals for each type
+    are as before.
+13. A merge happens whole or not at all, even while others are writing. One that's refused changes
+    nothing, and says why.
 
 ## Other rules
 
@@ -62,6 +68,12 @@ None.
   stops after 20.
 - A layer that's in a relation can't be deleted (409). A cataloger's 403 for a layer in a phase comes
   first.
+- Two layers can't be merged while another lies between them (409), even if they're directly related
+  too. The refusal names the shortest way down from one to the other through such layers, with both
+  ends. It stops after 20.
+- A merge is checked in this order: `:id` (404), `into_id` (400), a cataloger's right to remove the
+  layer (403), and then the layers between (409). A body that can't be read gets 400 before those.
+- A merge deletes no pit or phase, even one that it leaves with no layers.
 - If several layers give a deposit's date by sequence, it names one of its own before any beneath
   them, and then the lowest id.
 - The flags for what lies beneath a layer don't depend on its own finds, and it needn't have any. If
