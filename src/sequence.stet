@@ -101,6 +101,24 @@ fn loop_through(step_down: Map<Int, Int>, new: Relation) -> List<Int> {
   layers
 }
 
+fn Relation.joins(self, one: Int, other: Int) -> Bool {
+  (@above_id == one and @below_id == other) or (@above_id == other and @below_id == one)
+}
+
+// The shortest way down from one of two layers to the other that has more layers between them, with
+// both its ends. Merging the two would make it a loop. A relation between the two is just dropped.
+pub fn loop_closed_by_merge(relations: [Relation], gone: Int, kept: Int) -> List<Int>? {
+  require gone != kept
+
+  others = relations.filter(relation => not relation.joins(gone, kept))
+  way_down(others, gone, kept) else way_down(others, kept, gone)
+}
+
+fn way_down(relations: [Relation], upper: Int, lower: Int) -> List<Int>? {
+  layers = try loop_closed_by(relations, Relation { above_id: lower, below_id: upper })
+  layers[1..] + [lower]
+}
+
 // These layers, and all those beneath them.
 pub fn with_all_beneath(relations: [Relation], layers: [Int]) -> Set<Int> {
   under = relations.group_by(relation => relation.above_id)

@@ -42,6 +42,47 @@ test "just the relations that would close a loop are found to" (tried: [(LayerId
   }
 }
 
+fn merge_loop(pairs: [(Int, Int)], gone: Int, kept: Int) -> List<Int>? {
+  loop_closed_by_merge(of_pairs(pairs), gone, kept)
+}
+
+test merge_loop {
+  [], 1, 2                               => none
+  [(2, 1)], 1, 2                         => none
+  [(2, 1)], 2, 1                         => none
+  [(4, 2), (4, 3), (2, 1), (3, 1)], 2, 3 => none
+  [(3, 2), (2, 1)], 3, 1                 => [3, 2, 1]
+  [(3, 2), (2, 1)], 1, 3                 => [3, 2, 1]
+  [(3, 2), (2, 1), (3, 1)], 1, 3         => [3, 2, 1]
+  [(4, 3), (3, 2), (2, 1), (4, 2)], 4, 1 => [4, 2, 1]
+}
+
+test "just the merges that would close a loop are found to" (
+  tried: [(LayerId, LayerId); 12],
+  gone: LayerId,
+) {
+  var pairs = List<(Int, Int)>()
+  for (above, below) in tried {
+    if distance(pairs, below, above) is none { pairs.push((above, below)) }
+  }
+
+  for kept in 1..=7 {
+    if kept == gone { continue }
+    merged = pairs
+      .map(((a, b)) => (if a == gone { kept } else { a }, if b == gone { kept } else { b }))
+      .filter(((above, below)) => above != below)
+    shortest = merged
+      .filter(((above, _)) => above == kept)
+      .filter_map(((_, below)) => distance(merged, below, kept))
+      .min()
+    found = merge_loop(pairs, gone, kept)
+    expect found.map(layers => layers.size - 2) == shortest
+    if found is some(layers) {
+      for at in 1..layers.size { expect pairs.has((layers[at - 1], layers[at])) }
+    }
+  }
+}
+
 fn date_and_source(layers: [Int], pairs: [(Int, Int)], dates: [(Int, Year)]) -> (Int, Int)? {
   own = Map.of_pairs(dates)
   dated = try date_of(layers, own, latest_beneath(of_pairs(pairs), own))
