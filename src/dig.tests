@@ -68,6 +68,12 @@ pub fn relate(above_id: Int, below_id: Int) -> Int {
   created_id(director().post("/relations", relation_body(above_id, below_id)))
 }
 
+pub fn merge_body(into_id: Int) -> Text { json.object().put("into_id", into_id).finish() }
+
+pub fn merge(sender: TestClient, id: Int, into_id: Int) -> Reply {
+  sender.post("/layers/{id}/merge", merge_body(into_id))
+}
+
 pub fn find_body(layer_id: Int, type_id: Int, fragments: Int, intrusive: Bool = false) -> Text {
   json.object()
     .put("layer_id", layer_id)

@@ -65,6 +65,13 @@ fn change_find(cataloger: Cataloger, edit tx: Tx, id: Int, patch: http.Patch<Det
     """))
 }
 
+// For a merge. Each find keeps its id, so vessels keep their pieces.
+pub fn move_all(cataloger: Cataloger, edit tx: Tx, gone: Int, kept: Int) {
+  tx.execute(
+    "update {access.finds_to_change(cataloger)} set layer_id = {kept} where layer_id = {gone}"
+  )
+}
+
 fn check_references(member: Member, edit tx: Tx, find: Details) {
   layer = tx.one<Int>("select id from {access.layers(member)} where id = {find.layer_id}")
   _ = error.check_field("layer_id", layer, "isn't a layer")

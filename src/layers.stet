@@ -8,14 +8,17 @@ import server/row
 import server/row_ids { Id }
 import server/verbs { Verbs }
 import ./access { Bearer, Cataloger, Director, Layers, Member }
+import ./finds
 import ./names { Name }
 import ./paging { Paging }
+import ./relations
 
 pub fn add_routes(edit router: http.Router<Bearer>) {
   router.read("GET /layers", list_layers)
   router.change("POST /layers", add_layer)
   router.change("PATCH /layers/:id", change_layer)
   router.change("DELETE /layers/:id", delete_layer)
+  router.change("POST /layers/:id/merge", merge_layer)
   router.change("PUT /layers/:id/phase", assign_phase)
 }
 
@@ -65,6 +68,32 @@ fn delete_layer(cataloger: Cataloger, edit tx: Tx, id: Int) {
   if tx.execute_and_count("delete from {layers} where id = {id}") == 0 {
     fail error.forbidden("That layer is in a phase, so only the director may delete it.")
   }
+}
+
+// The field is needed. It's optional here so that an unknown layer gets its 404 first.
+data Target is Json { into_id: Int? }
+
+// The layer `id` goes, and the one that's kept gets its finds and its relations.
+fn merge_layer(cataloger: Cataloger, edit tx: Tx, id: Int, target: Target) -> Layer {
+  layers = access.layers(cataloger.caller)
+  _ = error.found(tx.find<Layer>(layers, id))
+  into_id = error.check_field("into_id", target.into_id, "is needed")
+  kept = error.check_field("into_id", tx.find<Layer>(layers, into_id), "isn't a layer")
+  if into_id == id {
+    fail error.with_field(error.bad_request("must be another layer"), "into_id")
+  }
+
+  removable = access.layers_to_delete(cataloger)
+  if tx.find<Layer>(removable, id) is none {
+    fail error.forbidden(
+      "That layer is in a phase, so only the director may merge it into another."
+    )
+  }
+
+  relations.pass_on(cataloger, edit tx, gone: id, kept: into_id)
+  finds.move_all(cataloger, edit tx, gone: id, kept: into_id)
+  tx.must_change("delete from {removable} where id = {id}")
+  kept
 }
 
 // A null takes the layer out of its phase. The field has to be sent, so that `{}` doesn't do that.

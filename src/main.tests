@@ -37,7 +37,7 @@ fn set_up_team(name: Str) -> Customer {
       (rae, "POST PUT PATCH DELETE /*"),
       (
         cal,
-        "POST PUT PATCH DELETE /* except /pits/* /layers /layers/:id /relations/* /finds/* /vessels/*",
+        "POST PUT PATCH DELETE /* except /pits/* /layers /layers/:id /layers/:id/merge /relations/* /finds/* /vessels/*",
       ),
       (cal, "/accounts/*"),
       (rae, "/accounts/*"),

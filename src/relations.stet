@@ -48,6 +48,27 @@ fn add_relation(cataloger: Cataloger, edit tx: Tx, new: Relation) -> Created<Rec
     """)))
 }
 
+// For a merge. Gives the relations of `gone` to `kept`, or fails if that would make a loop.
+pub fn pass_on(cataloger: Cataloger, edit tx: Tx, gone: Int, kept: Int) {
+  member = cataloger.caller
+  if sequence.loop_closed_by_merge(read_all(member, edit tx), gone, kept) is some(layers) {
+    fail loop_refusal(member, edit tx, layers)
+  }
+
+  // First drop those that are between the two, or that `kept` has already.
+  relations = access.relations_to_change(cataloger)
+  tx.execute("""
+    delete from {relations} where above_id = {gone} and (below_id = {kept}
+      or below_id in (select own.below_id from {relations} own where own.above_id = {kept}))
+    """)
+  tx.execute("""
+    delete from {relations} where below_id = {gone} and (above_id = {kept}
+      or above_id in (select own.above_id from {relations} own where own.below_id = {kept}))
+    """)
+  tx.execute("update {relations} set above_id = {kept} where above_id = {gone}")
+  tx.execute("update {relations} set below_id = {kept} where below_id = {gone}")
+}
+
 fn layer_name(member: Member, edit tx: Tx, id: Int) -> Text? {
   tx.one<Text>("select name from {access.layers(member)} where id = {id}")
 }

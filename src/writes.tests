@@ -27,6 +27,7 @@ pub fn of_records() -> List<Write> {
     post("/finds", find_body(1, 1, 12)),
     post("/vessels", vessel_body("Bowl", [(4, 2), (5, 1)])),
     post("/accounts", `{"name":"cal","role":"cataloger"}`),
+    Write { method: "POST", route: "/layers/:id/merge", id: 2, body: dig.merge_body(4) },
     revise("PATCH", "/types/:id", `{"last_year":1800}`, `{"last_year":1810}`),
     revise("PATCH", "/phases/:id", `{"last_year":1790}`, `{"last_year":1800}`),
     revise("PATCH", "/pits/:id", `{"name":"Cistern"}`, `{"name":"Cellar"}`),
