@@ -206,6 +206,21 @@ pub fn Model.expect_reports(self) {
   for unit in ["fragments", "vessels"] { @expect_table(unit) }
 }
 
+// Makes one layer of two, whether or not that leaves the model sound.
+pub fn Model.merge(edit self, gone: Int, kept: Int) {
+  @layers.retain((id, _) => id != gone)
+  for id in @finds.keys() {
+    if @finds[id].layer_id == gone { @finds[id].layer_id = kept }
+  }
+
+  before = @relations.values()
+  @relations = Map.of_pairs(@relations.filter_map((id, pair) => {
+    if pair.0 != gone and pair.1 != gone { return (id, pair) }
+    passed = if pair.0 == gone { (kept, pair.1) } else { (pair.0, kept) }
+    if passed == (kept, kept) or before.has(passed) { none } else { (id, passed) }
+  }))
+}
+
 // Whether each record has those that it needs, no layer is beneath itself, no relation is repeated,
 // each vessel is of one type, and the vessels hold no more fragments than were counted.
 pub fn Model.is_sound(self) -> Bool {
@@ -243,6 +258,12 @@ pub fn Model.expect_counts(self) {
     )
     expect vessels.json_at("items.{at}.pieces") == "[{pieces.join(",")}]"
   }
+}
+
+// The reports don't show a relation's id, or one that others imply.
+pub fn Model.expect_relations(self) {
+  listed = @relations.map((id, pair) => "\{\"id\":{id},{dig.relation_body(pair.0, pair.1)[1..]}")
+  expect director().get("/relations").json_at("items") == "[{listed.join(",")}]"
 }
 
 // The id of each layer that's in a phase, with that phase's.

@@ -124,6 +124,7 @@ type Revision =
   | move_layer(layer: Pick, pit: Pick?)
   | regroup_layer(layer: Pick, phase: Pick?)
   | delete_layer(Pick)
+  | merge_layers(gone: Pick, kept: Pick)
   | add_relation(above: Pick, below: Pick)
   | delete_relation(Pick)
   | delete_pit(Pick)
@@ -213,6 +214,12 @@ fn send(edit records: Model, sender: TestClient, revision: Revision, name: Str) 
       records.layers.retain((other, _) => other != id)
       sender.delete("/layers/{id}")
     }
+    :merge_layers(gone, kept) => {
+      id = try pick(layers, gone)
+      into_id = try pick(layers.filter(other => other != id), kept)
+      records.merge(id, into_id)
+      dig.merge(sender, id, into_id)
+    }
     :add_relation(above, below) =>
       relate(edit records, sender, try pick(layers, above), try pick(layers, below))
     :delete_relation(relation) => {
@@ -284,9 +291,9 @@ type Reviser = director | cataloger
 
 // The server has to accept just the revisions that the reviser may make and that leave the model
 // sound, and the others have to change nothing. Returns the positions of those that it refused.
-fn revise(site: Site, revisions: [Revision], reviser: Reviser = :director) -> List<Int> {
+fn revise(entered: Model, revisions: [Revision], reviser: Reviser = :director) -> List<Int> {
   sender = if reviser == :director { director() } else { dig.add_member("cal", "cataloger") }
-  var records = enter(site), refused = List<Int>()
+  var records = copy entered, refused = List<Int>()
   for at, revision in revisions {
     var revised = copy records
     reply = send(edit revised, sender, revision, "vessel {at}") else continue
@@ -305,6 +312,7 @@ fn revise(site: Site, revisions: [Revision], reviser: Reviser = :director) -> Li
     records.expect_reports()
     records.expect_counts()
     records.expect_grouping()
+    records.expect_relations()
   }
 
   refused
@@ -312,7 +320,7 @@ fn revise(site: Site, revisions: [Revision], reviser: Reviser = :director) -> Li
 
 test "every report still agrees after each revision" (site: Site, revisions: [Revision; 10]) {
   set_time_limit(5m)
-  with_server(() => { _ = revise(site, revisions) })
+  with_server(() => { _ = revise(enter(site), revisions) })
 }
 
 test "no revision by a cataloger changes which layers a phase has" (
@@ -320,7 +328,30 @@ test "no revision by a cataloger changes which layers a phase has" (
   revisions: [Revision; 10],
 ) {
   set_time_limit(5m)
-  with_server(() => { _ = revise(site, revisions, :cataloger) })
+  with_server(() => { _ = revise(enter(site), revisions, :cataloger) })
+}
+
+// Each type's fragments and vessels in the whole dig.
+fn whole_dig_totals() -> List<Int> {
+  ["fragments", "vessels"].flat_map(unit => {
+    table = director().get("/tables/type-by-phase?count={unit}")
+    List.filled_by(table.int_at("rows.size"), row => table.int_at("rows.{row}.total"))
+  })
+}
+
+test "no merge loses a fragment or a vessel, or counts one twice" (
+  site: Site,
+  merges: [(Pick, Pick); 4],
+  reviser: Reviser,
+) {
+  set_time_limit(5m)
+  with_server(() => {
+    records = enter(site)
+    before = whole_dig_totals()
+    revisions = merges.map(((gone, kept)) => Revision.merge_layers(gone, kept))
+    _ = revise(records, revisions, reviser)
+    expect whole_dig_totals() == before
+  })
 }
 
 // A quick run draws too few digs to be sure of these.
@@ -354,6 +385,7 @@ test "every report agrees after each kind of revision, and each kind of refusal"
     :replace_vessel(0, Joining { find: 1, fragments: 4, others: [none, none] }),
     :add_relation(0, 1),
     :add_relation(2, 0),
+    :merge_layers(0, 0),
   ]
 
   corrections: List<Revision> = [
@@ -379,10 +411,11 @@ test "every report agrees after each kind of revision, and each kind of refusal"
     :delete_vessel(1),
     :delete_find(5),
     :delete_type(5),
+    :merge_layers(1, 0),
   ]
 
   with_server(() => {
-    expect revise(site, refusals + corrections + [:recount_find(4, 3)])
-      == [0, 1, 2, 3, 4, 5, 6, 7, 8, 9, 32]
+    expect revise(enter(site), refusals + corrections + [:recount_find(4, 3)])
+      == [0, 1, 2, 3, 4, 5, 6, 7, 8, 9, 10, 34]
   })
 }
