@@ -1,7 +1,9 @@
 import keys
-import server/scenarios { Reply }
+import tasks
+import server/scenarios { Reply, TestClient }
+import server/test_db
 import ./dig { add_find, add_layer, add_member, director, merge, relate, server_keys, with_server }
-import ./writes { records }
+import ./writes { Write, post, records }
 
 with scenarios
 with Keys, keys.KeyChecks = server_keys()
@@ -62,7 +64,7 @@ fn refusal(reply: Reply) -> (Int, Text) { (reply.status(), reply.text_at("error"
 
 // ## The ticket's cases, each of which goes on from the last
 
-fn merge_the_trenches(cal: scenarios.TestClient) {
+fn merge_the_trenches(cal: TestClient) {
   expect by_sequence("layers/{yard}") == (1600, yard) and flag_rows().is_empty()
   vessels = cal.get("/vessels").body
   expect answer(merge(cal, west, east))
@@ -83,7 +85,7 @@ fn merge_the_trenches(cal: scenarios.TestClient) {
   expect flag_rows() == ["{yard} \"over_later_finds\" [{creamware}] {east}"]
 }
 
-fn merge_a_spit_with_the_freed_name(cal: scenarios.TestClient) {
+fn merge_a_spit_with_the_freed_name(cal: TestClient) {
   before = relation_rows()
   spit = dig.created_id(cal.post("/layers", `{"name":"West"}`))
   _ = (add_find(spit, delft, 5), relate(spit, east))
@@ -92,7 +94,7 @@ fn merge_a_spit_with_the_freed_name(cal: scenarios.TestClient) {
   expect cal.get("/dates/layers/{east}").int_at("fragments.total") == 57
 }
 
-fn send_bad_merges(cal: scenarios.TestClient) {
+fn send_bad_merges(cal: TestClient) {
   rae = add_member("rae", "researcher")
   before = records()
   expect merge(rae, path, yard).status() == 403
@@ -106,7 +108,7 @@ fn send_bad_merges(cal: scenarios.TestClient) {
   expect records() == before
 }
 
-fn retry_a_merge(cal: scenarios.TestClient) {
+fn retry_a_merge(cal: TestClient) {
   for _ in 0..2 {
     expect answer(merge(cal.with_header("idempotency-key", "path"), path, yard))
       == (200, `{"id":4,"name":"Yard","pit_id":null,"phase_id":1}`)
@@ -140,6 +142,18 @@ test "the kept layer gets the other's finds and relations, and the next reports 
     send_bad_merges(cal)
     retry_a_merge(cal)
     merge_a_layer_that_has_a_pit_and_a_phase()
+  })
+}
+
+test "the kept layer's own relations stay, above and below, whichever of the two is on top" {
+  with_server(() => {
+    add_trenches()
+    _ = (
+      relate(yard, west),
+      if each(true, false) { relate(east, west) } else { relate(west, east) },
+    )
+    expect merge(director(), east, west).status() == 200
+    expect relation_rows() == ["1 {west} {floor}", "4 {path} {west}", "5 {yard} {west}"]
   })
 }
 
@@ -178,4 +192,85 @@ test "two layers can't be merged while another lies between them, even if they'r
     expect merge(director(), floor, yard).status() == 200
     expect relation_rows() == ["1 {west} {yard}", "2 {east} {yard}", "4 {path} {west}"]
   })
+}
+
+// ## Whole or not at all
+
+fn merging(id: Int, into_id: Int) -> Write { post("/layers/{id}/merge", dig.merge_body(into_id)) }
+
+// A cataloger sends the first write while the director sends the second. Returns their statuses.
+fn race(first: Write, second: Write) -> List<Int> {
+  sent = [(add_member("cal", "cataloger"), first), (director(), second)]
+  simulate(only: [], () => tasks.map_index(2, at => {
+    (sender, write) = sent[at]
+    sender.call(write.method, write.path(), write.body).status()
+  }))
+}
+
+test "a find that's added to a layer as it's merged is either moved or refused" {
+  with_server(() => {
+    add_trenches()
+    statuses = race(merging(west, east), post("/finds", dig.find_body(west, delft, 7)))
+    expect (statuses, finds_in(east).size, total_fragments()) is ([200, 201], 5, 119)
+      | ([200, 400], 4, 112)
+  })
+}
+
+test "of two layers that are merged into each other at once, one is left with all the finds" {
+  with_server(() => {
+    add_trenches()
+    statuses = race(merging(west, east), merging(east, west))
+    expect (statuses, finds_in(east).size, finds_in(west).size) is ([200, 400], 4, 0)
+      | ([400, 200], 0, 4)
+  })
+}
+
+test "a relation that's added as a merge passes on the same one is recorded once" {
+  with_server(() => {
+    add_trenches()
+    statuses = race(merging(west, east), post("/relations", dig.relation_body(path, east)))
+    ids = listed("/relations?above_id={path}&below_id={east}", ["id"])
+    expect ids.size == 1 and statuses == [200, if ids[0] == "4" { 409 } else { 201 }]
+  })
+}
+
+test "a merge can't make a loop with a relation or another merge at the same moment" {
+  with_server(() => {
+    for name in ["A", "B", "C", "D"] { _ = add_layer(name) }
+    _ = (relate(1, 2), relate(3, 4))
+    (second, success) =
+      each((merging(2, 3), 200), (post("/relations", dig.relation_body(2, 3)), 201))
+    statuses = race(merging(4, 1), second)
+    expect statuses == [200, 409] or statuses == [409, success]
+  })
+}
+
+test "a cataloger's merge doesn't remove a layer that's put in a phase at the same moment" {
+  with_server(() => {
+    add_trenches()
+    grouping = Write { method: "PUT", route: "/layers/{west}/phase", body: `{"phase_id":1}` }
+    statuses = race(merging(west, east), grouping)
+    expect (statuses, finds_in(west).size) is ([200, 404], 0) | ([403, 200], 2)
+  })
+}
+
+test "whatever fails, a merge is saved whole or not at all, and its retry finishes it" {
+  with_server(() => {
+    add_trenches()
+    keyed = director().with_header("idempotency-key", "west")
+    before = stored_rows()
+    first = simulate(() => merge(keyed, west, east))
+    saved = stored_rows()
+
+    expect merge(keyed, west, east).status() == 200
+    expect finds_in(east).size == 4 and total_fragments() == 112
+    expect relation_rows() == ["2 {east} {floor}", "3 {yard} {east}", "4 {path} {east}"]
+    expect saved == stored_rows() or (saved == before and first.end is not :status(200))
+  })
+}
+
+fn stored_rows() -> List<List<Text?>> {
+  test_db.rows("select id, name from layer order by id")
+    + test_db.rows("select * from find order by id")
+    + test_db.rows("select * from relation order by id")
 }
