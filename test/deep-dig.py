@@ -1,6 +1,6 @@
 #!/usr/bin/env python3
 """Runs the built server on a dig that's 1,000 layers deep with many routes down, and then grows it
-to 5,000 layers and 10,000 relations. No request may take over 2 seconds."""
+to 5,000 layers and 10,000 relations. Then it merges some. No request may take over 2 seconds."""
 import json
 import os
 import re
@@ -103,10 +103,39 @@ def grow_to_full_size(catalogers, levels):
     assert "error" in relate((source, over[-1]))
 
 
+def merge(pair):
+    return timed("POST", f"/layers/{pair[0]}/merge", {"into_id": pair[1]})
+
+
+def merge_at_full_size(catalogers, levels):
+    """Makes one layer of each of the top levels. Each of the topmost is in 2,942 relations."""
+    source, top = levels[0][0], levels[-1]
+    totals = timed("GET", "/tables/type-by-phase")["rows"]
+    for pair in [(top[0], source), (source, top[0])]:
+        named = re.findall(r'"(\w+)"', merge(pair)["error"])
+        assert [int(name[:-1]) for name in named] == list(range(999, 979, -1))
+
+    # The first drops all of a layer's relations, and the second passes as many on.
+    assert merge(top)["id"] == top[1]
+    turf = add_layer("Turf")
+    assert merge((top[1], turf))["id"] == turf
+
+    # Neighboring levels share relations, which both of their merges change.
+    pairs = levels[-61:-1]
+    assert [reply["id"] for reply in catalogers.map(merge, pairs)] == [kept for _, kept in pairs]
+    assert len(list(every_page("/relations"))) == 10_000 - 2940 - 3 * 60 - 2
+    assert by_sequence(f"layers/{turf}") == (1775, source)
+    assert [row["total"] for row in timed("GET", "/tables/type-by-phase")["rows"]] == [
+        row["total"] for row in totals
+    ]
+
+
 def check():
     with ThreadPoolExecutor(3) as catalogers:
         race_for_loops(catalogers)
-        grow_to_full_size(catalogers, dig_two_wide(catalogers))
+        levels = dig_two_wide(catalogers)
+        grow_to_full_size(catalogers, levels)
+        merge_at_full_size(catalogers, levels)
 
 
 run(check)
