@@ -105,10 +105,18 @@ fn Relation.joins(self, one: Int, other: Int) -> Bool {
   (@above_id == one and @below_id == other) or (@above_id == other and @below_id == one)
 }
 
+// The relations that aren't between these two layers.
+spec fn apart_from(relations: [Relation], gone: Int, kept: Int) -> [Relation] {
+  relations.filter(relation => not relation.joins(gone, kept))
+}
+
 // The shortest way down from one of two layers to the other that has more layers between them, with
 // both its ends. Merging the two would make it a loop. A relation between the two is just dropped.
 pub fn loop_closed_by_merge(relations: [Relation], gone: Int, kept: Int) -> List<Int>? {
   require gone != kept
+  claim (result is not none)
+    == (is_beneath(apart_from(relations, gone, kept), kept, gone)
+      or is_beneath(apart_from(relations, gone, kept), gone, kept))
 
   others = relations.filter(relation => not relation.joins(gone, kept))
   way_down(others, gone, kept) else way_down(others, kept, gone)
@@ -332,6 +340,72 @@ pub proof fn an_accepted_relation_puts_no_layer_beneath_itself(
     prove every steps: Steps { not leads_down(relations + [new], layer, layer, steps.count) } by {
       a_new_way_takes_the_new_relation(relations, new, layer, layer, steps.count)
       beneath_is_transitive(relations, new.above_id, layer, new.below_id)
+    }
+  }
+}
+
+spec fn merged_id(layer: Int, gone: Int, kept: Int) -> Int {
+  if layer == gone { kept } else { layer }
+}
+
+spec fn becomes(before: Relation, after: Relation, gone: Int, kept: Int) -> Bool {
+  after.above_id == merged_id(before.above_id, gone, kept)
+    and after.below_id == merged_id(before.below_id, gone, kept)
+}
+
+// Whether `after` has the relations of `before` with `kept` in place of `gone`, apart from any that
+// would then put a layer directly over itself. Their order and any repeats make no difference.
+pub spec fn is_merged(before: [Relation], after: [Relation], gone: Int, kept: Int) -> Bool {
+  (every new in after {
+    new.above_id != new.below_id and any was in before { becomes(was, new, gone, kept) }
+  })
+    and every was in before {
+      merged_id(was.above_id, gone, kept) == merged_id(was.below_id, gone, kept)
+        or any new in after { becomes(was, new, gone, kept) }
+    }
+}
+
+pub proof fn a_merge_is_refused_just_when_it_would_put_a_layer_beneath_itself(
+  before: [Relation],
+  after: [Relation],
+  gone: Int,
+  kept: Int,
+) {
+  require gone != kept, has_no_loop(before), is_merged(before, after, gone, kept)
+  claim if loop_closed_by_merge(before, gone, kept) returns found {
+    has_no_loop(after) == (found is none)
+  }
+
+  spec others = apart_from(before, gone, kept)
+  prove every relation in others { relation.above_id != relation.below_id } by {
+    one_step_up(before, relation.above_id, relation.below_id, relation.below_id)
+  }
+
+  prove every new in after {
+    any was in others { becomes(was, new, gone, kept) }
+  }
+
+  prove every was in others {
+    any new in after { becomes(was, new, gone, kept) }
+  }
+
+  if is_beneath(others, kept, gone) or is_beneath(others, gone, kept) {
+    a_way_is_kept(others, after, gone, kept, gone, kept)
+    a_way_is_kept(others, after, gone, kept, kept, gone)
+    prove is_beneath(after, kept, kept)
+  } else {
+    prove every layer: Int { not is_beneath(others, layer, layer) } by {
+      a_way_is_kept(others, before, kept, kept, layer, layer)
+    }
+
+    prove every layer: Int { not is_beneath(after, layer, layer) } by {
+      prove every steps: Steps { not leads_down(after, layer, layer, steps.count) } by {
+        a_merged_way_is_old_or_joins_two(others, after, gone, kept, layer, layer, steps.count)
+        beneath_is_transitive(others, gone, layer, gone)
+        beneath_is_transitive(others, gone, layer, kept)
+        beneath_is_transitive(others, kept, layer, gone)
+        beneath_is_transitive(others, kept, layer, kept)
+      }
     }
   }
 }

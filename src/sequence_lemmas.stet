@@ -173,3 +173,127 @@ proof fn a_new_way_takes_the_new_relation(
     }
   }
 }
+
+proof fn a_way_is_kept(
+  before: [Relation],
+  after: [Relation],
+  gone: Int,
+  kept: Int,
+  upper: Int,
+  lower: Int,
+) {
+  require every was in before {
+    any new in after { becomes(was, new, gone, kept) }
+  }
+
+  claim if is_beneath(before, lower, upper) {
+    is_beneath(after, merged_id(lower, gone, kept), merged_id(upper, gone, kept))
+  }
+
+  prove every steps: Steps {
+    if leads_down(before, upper, lower, steps.count) {
+      is_beneath(after, merged_id(lower, gone, kept), merged_id(upper, gone, kept))
+    }
+  } by {
+    steps_are_kept(before, after, gone, kept, upper, lower, steps.count)
+  }
+}
+
+proof fn steps_are_kept(
+  before: [Relation],
+  after: [Relation],
+  gone: Int,
+  kept: Int,
+  upper: Int,
+  lower: Int,
+  steps: Int,
+) {
+  require every was in before {
+    any new in after { becomes(was, new, gone, kept) }
+  }
+
+  claim if leads_down(before, upper, lower, steps) {
+    is_beneath(after, merged_id(lower, gone, kept), merged_id(upper, gone, kept))
+  }
+
+  decreases steps
+
+  if steps > 0 {
+    prove every was in before {
+      if was.below_id == lower or leads_down(before, was.below_id, lower, steps - 1) {
+        is_beneath(after, merged_id(lower, gone, kept), merged_id(was.above_id, gone, kept))
+      }
+    } by {
+      steps_are_kept(before, after, gone, kept, was.below_id, lower, steps - 1)
+      one_step_up(
+        after,
+        merged_id(was.above_id, gone, kept),
+        merged_id(was.below_id, gone, kept),
+        merged_id(lower, gone, kept),
+      )
+    }
+  }
+}
+
+// Whether there's an old way down, or else one to either of the merged layers and one from either.
+spec fn has_merged_way(before: [Relation], gone: Int, kept: Int, upper: Int, lower: Int) -> Bool {
+  is_beneath(before, lower, upper)
+    or (reaches_either(before, gone, kept, upper)
+      and is_reached_by_either(before, gone, kept, lower)
+      and (upper != kept or lower != kept))
+    or (is_beneath(before, gone, gone)
+      or is_beneath(before, gone, kept)
+      or is_beneath(before, kept, gone)
+      or is_beneath(before, kept, kept))
+}
+
+spec fn reaches_either(before: [Relation], gone: Int, kept: Int, upper: Int) -> Bool {
+  upper == kept or is_beneath(before, gone, upper) or is_beneath(before, kept, upper)
+}
+
+spec fn is_reached_by_either(before: [Relation], gone: Int, kept: Int, lower: Int) -> Bool {
+  lower == kept or is_beneath(before, lower, gone) or is_beneath(before, lower, kept)
+}
+
+proof fn a_merged_way_is_old_or_joins_two(
+  before: [Relation],
+  after: [Relation],
+  gone: Int,
+  kept: Int,
+  upper: Int,
+  lower: Int,
+  steps: Int,
+) {
+  require every new in after {
+    any was in before { becomes(was, new, gone, kept) }
+  }
+
+  claim if leads_down(after, upper, lower, steps) {
+    has_merged_way(before, gone, kept, upper, lower)
+  }
+
+  decreases steps
+
+  if steps > 0 {
+    prove every was in before {
+      if merged_id(was.below_id, gone, kept) == lower
+          or leads_down(after, merged_id(was.below_id, gone, kept), lower, steps - 1) {
+        has_merged_way(before, gone, kept, merged_id(was.above_id, gone, kept), lower)
+      }
+    } by {
+      a_merged_way_is_old_or_joins_two(
+        before,
+        after,
+        gone,
+        kept,
+        merged_id(was.below_id, gone, kept),
+        lower,
+        steps - 1,
+      )
+      one_step_up(before, was.above_id, was.below_id, was.below_id)
+      beneath_is_transitive(before, lower, was.below_id, was.above_id)
+      beneath_is_transitive(before, gone, was.below_id, was.above_id)
+      beneath_is_transitive(before, kept, was.below_id, was.above_id)
+    }
+  }
+}
