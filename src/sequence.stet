@@ -61,7 +61,6 @@ pub fn loop_closed_by(relations: [Relation], new: Relation) -> List<Int>? {
   // Climb from the upper layer, and note the way back down from each layer that's reached.
   var reached: List<Int> = [new.above_id], step_down = Map<Int, Int>(), at = 0
   while at < reached.size {
-    invariant every id: Int { reached.has(id) == (id == new.above_id or step_down.has(id)) }
     invariant every id in reached {
       id == new.above_id or is_beneath(relations, new.above_id, id)
     }
@@ -381,19 +380,14 @@ pub proof fn a_merge_is_refused_just_when_it_would_put_a_layer_beneath_itself(
     one_step_up(before, relation.above_id, relation.below_id, relation.below_id)
   }
 
-  prove every new in after {
-    any was in others { becomes(was, new, gone, kept) }
-  }
-
-  prove every was in others {
-    any new in after { becomes(was, new, gone, kept) }
-  }
-
   if is_beneath(others, kept, gone) or is_beneath(others, gone, kept) {
     a_way_is_kept(others, after, gone, kept, gone, kept)
     a_way_is_kept(others, after, gone, kept, kept, gone)
+
+    // Both ends of the way down become the kept layer.
     prove is_beneath(after, kept, kept)
   } else {
+    // Merging a layer with itself changes no id, so each way by `others` is one by `before`.
     prove every layer: Int { not is_beneath(others, layer, layer) } by {
       a_way_is_kept(others, before, kept, kept, layer, layer)
     }
@@ -402,9 +396,6 @@ pub proof fn a_merge_is_refused_just_when_it_would_put_a_layer_beneath_itself(
       prove every steps: Steps { not leads_down(after, layer, layer, steps.count) } by {
         a_merged_way_is_old_or_joins_two(others, after, gone, kept, layer, layer, steps.count)
         beneath_is_transitive(others, gone, layer, gone)
-        beneath_is_transitive(others, gone, layer, kept)
-        beneath_is_transitive(others, kept, layer, gone)
-        beneath_is_transitive(others, kept, layer, kept)
       }
     }
   }

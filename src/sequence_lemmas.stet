@@ -236,6 +236,7 @@ proof fn steps_are_kept(
 }
 
 // Whether there's an old way down, or else one to either of the merged layers and one from either.
+// It's also true if one of those two is beneath one of them, which the caller rules out.
 spec fn has_merged_way(before: [Relation], gone: Int, kept: Int, upper: Int, lower: Int) -> Bool {
   is_beneath(before, lower, upper)
     or (reaches_either(before, gone, kept, upper)
@@ -292,8 +293,6 @@ proof fn a_merged_way_is_old_or_joins_two(
       )
       one_step_up(before, was.above_id, was.below_id, was.below_id)
       beneath_is_transitive(before, lower, was.below_id, was.above_id)
-      beneath_is_transitive(before, gone, was.below_id, was.above_id)
-      beneath_is_transitive(before, kept, was.below_id, was.above_id)
     }
   }
 }
