@@ -97,6 +97,28 @@ Anyone who's signed in can read everything but the accounts.
   Only a request for a token runs again, since a token isn't stored.
 - A refusal has an `error` that says why, and a `field` if one is at fault.
 
+## Merging two layers
+
+If two layers turn out to be one, a cataloger or the director merges them. **A merge can't be undone.**
+Here layer 2 goes and layer 1 is kept. The reply is the kept layer:
+
+    api /layers/2/merge --json '{"into_id": 1}'
+    {"id":1,"name":"12A","pit_id":null,"phase_id":1}
+
+- The kept layer's id, name, pit and phase stay as they are, even if it has no pit or phase. The
+  other's name is free to be used again.
+- The other's finds move with their ids, counts and intrusive marks. They aren't added together, and
+  vessels keep their pieces.
+- Its relations pass on with their ids. One that the kept layer already has is dropped, and so is one
+  between the two.
+
+| Refused with | If |
+|-|-|
+| 404 | `:id` isn't a layer |
+| 400 | `into_id` is missing, isn't a layer or is the same as `:id` |
+| 403 | The layer that would go is in a phase and a cataloger asks, even if both are in that phase |
+| 409 | Another layer lies between the two, so the merged one would be beneath itself. The `error` names it. Correct the relations first |
+
 ## Reports
 
 | `GET` | What it has |
@@ -137,6 +159,9 @@ src/sequence.stet and src/tabulation.stet are given, whenever they return an ans
   the type of each find that shows the problem and no other, and always names at least one.
 - A relation is found to close a loop just when it would. So adding one that isn't, to relations
   that have no loop, puts no layer beneath itself.
+- Given relations that have no loop, a merge is found to close one just when it would: that is, when
+  putting the kept layer in the other's place, and dropping any relation between the two, would leave
+  a layer beneath itself.
 - Given each layer's earliest date, a date by sequence is the latest of the deposit's own and those
   beneath, and names a layer that has it, with ties settled as NOTES.md says. It's never earlier than
   any of those, and if there's no loop, no layer's date moves that of a layer beneath it.
@@ -169,21 +194,25 @@ that intrusive finds and undated types never move a date by sequence, or change 
 
 **Only tested:**
 - Storing the records, reading them for each report, the table's order, and the replies. Generated
-  digs are entered, and then corrected, moved, related, regrouped and deleted. After each step, the
-  dates, the flags and both tables are compared with a plain model.
+  digs are entered, and then corrected, moved, related, regrouped, merged and deleted. After each
+  step, the dates, the flags and both tables are compared with a plain model.
 - That each new relation is checked for a loop, even against those that are sent at the same moment,
   and which layers a refusal names. The server checks this and the database doesn't, so a relation
   that's inserted by hand isn't checked.
+- What a merge does to the finds and the relations, that it's checked for a loop first, and which
+  layers its refusal names. So it's only tested that a merge leaves each type's totals as they were,
+  and that it's saved whole or not at all, under faults and beside other writes.
 - That no request takes over 2 seconds on a dig of 5,000 layers and 10,000 relations that's 1,000
-  deep, with three catalogers at work.
+  deep, with three catalogers at work. A merge takes longer the more finds it moves: about a second
+  for 50,000.
 - The roles. Every route is tried as each role, while the test watches the tables that the role
   mustn't change, and each layer's phase.
-- That a cataloger can't delete a layer that's in a phase. Generated revisions are also sent by a
-  cataloger, and none may change which layers a phase has.
+- That a cataloger can't delete a layer that's in a phase, or merge it into another. Generated
+  revisions are also sent by a cataloger, and none may change which layers a phase has.
 - Ending a token. Each write checks its token again in its own transaction. Every route that writes
   is held open while its token is replaced or its account is deleted, and has to change nothing.
 - Retries. Every route that writes is sent twice under one key, and a test fails if a new one is
-  left out. Crashes and faults in the middle of a write are only tried for a new vessel, and a lost
-  reply for a new find.
+  left out. Crashes and faults in the middle of a write are only tried for a new vessel and a merge,
+  and a lost reply for a new find.
 - The health check, with a database that refuses connections, goes silent or hangs up.
 - Writes that race, for the few pairs in the tests, and in only some of their orders.
