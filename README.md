@@ -145,52 +145,59 @@ NOTES.md has the choices that were made where the brief is silent.
 
 ## What's proved, and what's tested
 
-**Proved,** for any finds and relations that the functions in src/dating.stet, src/phasing.stet,
-src/sequence.stet and src/tabulation.stet are given, whenever they return an answer:
+**Proved.** These rules hold whenever the calculations in src/dating.stet, src/phasing.stet,
+src/sequence.stet and src/tabulation.stet return an answer, whatever records they're given.
+
+Dates and counts:
 - The earliest date is the latest starting year among the datable finds that aren't intrusive.
 - The mean date is the count-weighted mean of the types' middle years, to the nearest tenth, and
   never falls outside the years in which they were made.
 - An undated type counts in the total, and moves neither date.
-- Each vessel is counted once, however many pieces it has, under the type of its first piece.
-- `without_intrusive` follows those same rules for the finds and the pieces that aren't intrusive. An
-  intrusive one never moves its figures. A vessel counts there once if any of the pieces that were
-  given isn't intrusive, and otherwise not at all.
-- A layer's own finds disagree with its phase in just the first two cases above. Such a flag names
-  the type of each find that shows the problem and no other, and always names at least one.
-- A relation is found to close a loop just when it would. So adding one that isn't, to relations
-  that have no loop, puts no layer beneath itself.
-- Given relations that have no loop, a merge is found to close one just when it would: that is, when
-  putting the kept layer in the other's place, and dropping any relation between the two, would leave
-  a layer beneath itself.
-- Given each layer's earliest date, a date by sequence is the latest of the deposit's own and those
-  beneath, and names a layer that has it, with ties settled as NOTES.md says. It's never earlier than
-  any of those, and if there's no loop, no layer's date moves that of a layer beneath it.
-- Given each layer's date or its phase's first year, the layer that's picked from beneath another has
-  the latest, and the lowest id in a tie.
-- The picked layer's finds raise `over_later_finds` just when their earliest date is after the phase,
-  and it names just the late types. An intrusive or undated find neither raises nor hides it. The
-  picked first year raises `over_later_phase` just when it's after the phase.
-- The table has a row for each type that it's given, dated or not, and a column for each phase. A
-  cell has the fragments of its type in its phase, or else counts each of those vessels once. The
-  totals of the rows, the columns and the whole dig count in the same way, undated types included.
-  A column's figures, with and without intrusions, are worked out as a deposit's are.
-- The rows of the table of fragments add up to its total, if each type is listed once.
+- A vessel counts once in a deposit, however many pieces it has there.
+- `without_intrusive` follows those same rules, and an intrusive find never moves its figures. A vessel
+  counts there once if any of its pieces in that deposit isn't intrusive, and otherwise not at all.
 
-The proofs begin with the counts that those functions are handed, and end before the reply is
-written. So these are only tested: which finds belong to a deposit or a column, that each is handed
-over with its own count, years and intrusive mark, which phase a layer is compared with, and that a
-flag names no type twice. So is what feeds the order of layers: which relations and layers are read,
-and each layer's earliest date as it's used there. The database works that out, so it's only tested
-that intrusive finds and undated types never move a date by sequence, or change which layer is picked.
+The order of layers:
+- The check of a new relation finds a loop just when the relation would put a layer beneath itself.
+- If there's no loop already, the check of a merge finds one just when the merge would make one.
+- A date by sequence is the latest of the earliest dates of the deposit's layers and all those beneath
+  them. It names a layer that has that date, with ties settled as NOTES.md says.
+- If there's no loop, no layer's date moves that of a layer beneath it.
+
+Flags:
+- `finds_too_late` and `finds_too_early` are raised just when the table of problems above says. Each
+  names all the types at fault and no others, and always at least one.
+- For `over_later_finds`, a layer's phase is compared with the layer beneath that has the latest
+  earliest date. For `over_later_phase`, it's the one whose phase starts latest. The lowest id wins a
+  tie. The flag is raised just when that year is after the upper layer's phase, and
+  `over_later_finds` names just the types that are too late.
+- Among the finds that are compared with a phase, an intrusive or undated one neither raises a flag nor
+  hides one.
+
+Type-by-phase tables:
+- There's a row for each type, dated or not, and a column for each phase and for the layers with none.
+- A cell has the fragments of its type in its phase, or counts each of those vessels once. The totals
+  of the rows, the columns and the whole dig count in the same way, undated types included.
+- A column's figures, with and without intrusions, are worked out as a deposit's are.
+- The rows of the table of fragments add up to its total.
+
+**Where the proofs stop.** They don't cover reading the records from the database, or putting the
+answers into a reply. So these are only tested:
+- That a deposit or a column gets the right finds, each with its own count, years and intrusive mark,
+  that every relation and every layer beneath is read, and that a table gets each type and phase once.
+- The earliest date of each layer as it's used for `by_sequence` and for choosing the layer beneath,
+  which the database works out. So it's only tested that intrusive finds and undated types never move
+  a date by sequence, or change which layer is chosen.
+- That each check for a flag is given the right phase and the right layer beneath, that the flag is
+  listed under its own layer, pit and phase, and that it names no type twice.
 
 **Checked on every write,** by the database:
 - Vessels hold no more fragments than were counted, and a vessel's pieces are all of one type.
 - No record is deleted while another needs it.
 - No relation is recorded twice, or puts a layer directly over itself.
 - Two records of one kind, apart from accounts, never share a name (NOTES.md says which count as one).
-- A write that's made with a cataloger's access to layers can't set or change a layer's phase. It's
-  proved that `access.layers_to_change` asks for this check, and tested that the check works. It
-  doesn't cover deletes, which are only tested.
+- A cataloger who adds or edits a layer can't set or change its phase. That those writes ask for this
+  check, and that it works, is only tested. It doesn't cover deleting a layer or merging it away.
 
 **Only tested:**
 - Storing the records, reading them for each report, the table's order, and the replies. Generated
@@ -204,7 +211,7 @@ that intrusive finds and undated types never move a date by sequence, or change 
   and that it's saved whole or not at all, under faults and beside other writes.
 - That no request takes over 2 seconds on a dig of 5,000 layers and 10,000 relations that's 1,000
   deep, with three catalogers at work. A merge takes longer the more finds it moves: about a second
-  for 50,000.
+  for 50,000, and over the 2 seconds for 100,000, or for fewer while others are writing.
 - The roles. Every route is tried as each role, while the test watches the tables that the role
   mustn't change, and each layer's phase.
 - That a cataloger can't delete a layer that's in a phase, or merge it into another. Generated
