@@ -1,7 +1,7 @@
 import keys
-import server/scenarios { Reply, anonymous }
+import server/scenarios { Reply, TestClient, anonymous }
 import ./dig { director, server_keys, with_server }
-import ./writes
+import ./writes { Write }
 
 with scenarios
 with Keys, keys.KeyChecks = server_keys()
@@ -52,5 +52,103 @@ test "a query that's understood is answered, and so is any health check" {
 
     expect anonymous().get("/healthz?x=1").status() == 200
     expect anonymous().get("/finds?layer=1").status() == 401
+  })
+}
+
+// A working request for each of the server's routes, including new ones.
+fn every_request() -> List<Write> {
+  var requests = writes.all()
+  for (method, route) in scenarios.served_routes() {
+    if method != "GET" or route == "/healthz" { continue }
+    requests.push(Write { method, route: route.replace(":kind", "layers"), id: 1 })
+  }
+
+  requests
+}
+
+fn send(sender: TestClient, request: Write, query: Str) -> Reply {
+  sender.call(request.method, "{request.path()}?{query}", request.body)
+}
+
+const filters: List<Text> = [
+  "pit_id", "phase_id", "above_id", "below_id", "layer_id", "type_id", "find_id",
+]
+
+// No name can have the value "junk". So a route that reads the name refuses it too, and only one
+// that ignores it can answer.
+test "no route ignores a name in its query" {
+  with_server(() => {
+    writes.set_up()
+    before = writes.records()
+    for request in every_request() {
+      for name in filters + ["count", "after", "limit", "id", "kind", "name", "LIMIT", "limit[]"] {
+        expect refuses(send(director(), request, "{name}=junk"), name)
+      }
+
+      expect send(anonymous(), request, "x=1").status() == 401
+    }
+
+    expect writes.records() == before
+  })
+}
+
+test "the first unknown name is refused, however it's written" {
+  with_server(() => {
+    for (query, name) in [
+      ("x", "x"),
+      ("x=", "x"),
+      ("&&z=1&a=2", "z"),
+      ("li%6dit=1&%78=1", "x"),
+      ("limit=0&x=1", "x"),
+      ("x=1;limit=1", "x"),
+      ("?limit=1", "?limit"),
+      ("limit+=1", "limit "),
+      ("%C3%A9=1", "é"),
+      ("%ff=1", "\u{fffd}"),
+    ] {
+      expect refuses(director().get("/pits?{query}"), name)
+    }
+
+    expect director().get("/pits?=1").status() == 400
+    expect director().call("HEAD", "/pits?x=1", "").status() == 400
+    expect director().call("HEAD", "/pits?limit=1", "").status() == 200
+  })
+}
+
+test "every list takes its filters and its pages" {
+  with_server(() => {
+    for list in [
+      "/types?",
+      "/phases?",
+      "/pits?",
+      "/layers?pit_id=1&phase_id=1",
+      "/relations?above_id=1&below_id=2",
+      "/finds?layer_id=1&type_id=1",
+      "/vessels?type_id=1&find_id=1",
+      "/accounts?",
+      "/dates/layers?",
+      "/dates/pits?",
+      "/dates/phases?",
+    ] {
+      expect director().get("{list}&after=&limit=1").status() == 200
+    }
+  })
+}
+
+test "a role that's too low is refused before the query is looked at, as it is before the body" {
+  with_server(() => {
+    rae = dig.add_member("rae", "researcher")
+    for request in writes.all() { expect send(rae, request, "x=1").status() == 403 }
+    expect rae.get("/accounts?x=1").status() == 403
+    expect refuses(rae.get("/types?x=1"), "x")
+  })
+}
+
+test "a write that's refused for its query neither uses up its key nor gets an earlier reply" {
+  with_server(() => {
+    keyed = director().with_header("idempotency-key", "pit 1")
+    expect refuses(keyed.post("/pits?x=1", `{"name":"Well"}`), "x")
+    expect keyed.post("/pits", `{"name":"Well"}`).status() == 201
+    expect refuses(keyed.post("/pits?x=1", `{"name":"Well"}`), "x")
   })
 }
