@@ -32,6 +32,7 @@
     are as before.
 13. A merge happens whole or not at all, even while others are writing. One that's refused changes
     nothing, and says why.
+14. No request is answered or carried out with a query name ignored, apart from `/healthz`.
 
 ## Other rules
 
@@ -42,6 +43,8 @@
   an accent was typed. Letters of different alphabets count as different, even if they look alike.
 - If an older database has such names, the upgrade keeps each record and adds its id to the later or
   blank name, as in "12 A (#7)". It first cuts that name to 175 characters.
+- An unknown name in a query is refused after a stranger (401) and a role that's too low for the route
+  (403), and before the path's values or the body are looked at. It's refused even if it has no value.
 - A year is from -20000 to 9999, and a span includes both ends. A type has both years or neither.
 - A layer's finds disagree with its phase if its earliest date is after the phase's last year, or if
   all of its datable types had stopped being made before the first. Intrusive finds are ignored in

@@ -92,7 +92,10 @@ Anyone who's signed in can read everything but the accounts.
 - Catalogers may move finds and rename layers, even in a phase, since correcting the catalog is their
   job. Such a correction can clear a flag, as when the find at fault is moved to another layer.
 - `POST /accounts/:id/token` gives an account a new bearer token, which ends its last one.
-- A list has up to 200 `items`. If it has a `next`, pass that as `?after=` for the following page.
+- A list has up to 200 `items`, or fewer with `?limit=`. If it has a `next`, pass that as `?after=` for
+  the following page.
+- A query name that a route doesn't take gets 400, as an unknown field in a body does, and its `field`
+  is the first such name. That goes for reports and writes too, and for every route but `/healthz`.
 - Send an `Idempotency-Key` header with a write, and a retry within a day won't be counted twice.
   Only a request for a token runs again, since a token isn't stored.
 - A refusal has an `error` that says why, and a `field` if one is at fault.
@@ -221,5 +224,7 @@ answers into a reply. So these are only tested:
 - Retries. Every route that writes is sent twice under one key, and a test fails if a new one is
   left out. Crashes and faults in the middle of a write are only tried for a new vessel and a merge,
   and a lost reply for a new find.
+- That no name in a query is ignored. Every route, including a new one, is sent the names that any
+  route takes, and some that none does.
 - The health check, with a database that refuses connections, goes silent or hangs up.
 - Writes that race, for the few pairs in the tests, and in only some of their orders.

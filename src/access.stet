@@ -11,6 +11,7 @@ import server/http { SignedIn, Staff }
 import server/row_ids
 import server/tables
 import server/verbs
+import ./queries
 
 // ## Callers
 
@@ -23,21 +24,32 @@ pub Role is Row
 pub type Bearer { account_id: Text, token_hash: [u8; 32]? }
 
 // Each of these lets in the higher roles too.
-pub type Member = SignedIn<Bearer>
+pub check Member { by: SignedIn<Bearer> }
 pub check Cataloger { pub caller: Member }
 pub check Director { staff: Staff<Bearer> }
+
+pub Member is verbs.Caller<Bearer> {
+  checks = []
+  never_refuses = true
+  fn enter(_by: SignedIn<Bearer>, request: http.Request) { queries.refuse_unknown_names(request) }
+  fn admit(take by: SignedIn<Bearer>, _given: (), edit _tx: verbs.NoDatabase) -> Member {
+    Member { by }
+  }
+}
 
 pub Cataloger is verbs.Caller<Bearer> {
   checks = ["token"]
   role = Int(Role.cataloger)
-  fn admit(take by: Member, _given: (), edit tx: Tx) -> Cataloger {
+  fn enter(_by: SignedIn<Bearer>, request: http.Request) { queries.refuse_unknown_names(request) }
+  fn admit(take by: SignedIn<Bearer>, _given: (), edit tx: Tx) -> Cataloger {
     check_token(by, edit tx)
-    Cataloger { caller: by }
+    Cataloger { caller: Member { by } }
   }
 }
 
 pub Director is verbs.Caller<Bearer> {
   checks = ["token"]
+  fn enter(_by: Staff<Bearer>, request: http.Request) { queries.refuse_unknown_names(request) }
   fn admit(take by: Staff<Bearer>, _given: (), edit tx: Tx) -> Director {
     check_token(http.caller_of_staff(by), edit tx)
     Director { staff: by }
@@ -46,7 +58,7 @@ pub Director is verbs.Caller<Bearer> {
 
 // A caller signs in before their request's body has arrived, and their token may end meanwhile. So
 // whoever may write is checked again, in the same transaction as the write.
-fn check_token(member: Member, edit tx: Tx) {
+fn check_token(member: SignedIn<Bearer>, edit tx: Tx) {
   hash = member.id.token_hash else return
   own = Accounts.readable(member.owner())
   if tx.one<Int>("select id from {own} where token_hash = {hash}") is none { fail error.new(401) }
@@ -159,7 +171,7 @@ fn layers_in_their_phases() -> sql.Writable<Layers, sql.Everyone> {
 
 // Deleting a layer takes it out of its phase, which only the director may do.
 pub fn layers_to_delete(cataloger: Cataloger) -> sql.Writable<Layers, sql.Everyone> {
-  if cataloger.caller.role >= Int(Role.director) { return Layers.rows() }
+  if cataloger.caller.by.role >= Int(Role.director) { return Layers.rows() }
   layers_in_their_phases().where("phase_id is null")
 }
 

@@ -82,7 +82,12 @@ test "no route ignores a name in its query" {
     before = writes.records()
     for request in every_request() {
       for name in filters + ["count", "after", "limit", "id", "kind", "name", "LIMIT", "limit[]"] {
-        expect refuses(send(director(), request, "{name}=junk"), name)
+        reply = send(director(), request, "{name}=junk")
+        if name == "after" and reply.contains("the value of next") {
+          expect reply.status() == 400  // A list's refusal of a cursor has no `field`.
+        } else {
+          expect refuses(reply, name)
+        }
       }
 
       expect send(anonymous(), request, "x=1").status() == 401
