@@ -1,11 +1,9 @@
 #!/usr/bin/env python3
 """Has the built server merge two layers into each other at once, while finds are added to both."""
-import os
-import subprocess
 import urllib.error
 from concurrent.futures import ThreadPoolExecutor
 
-from server import call, run
+from server import call, count_deadlocks, run
 
 
 def post(request):
@@ -35,7 +33,4 @@ def check():
 
 
 run(check)
-
-# A deadlock is retried, so it would only show as a slow reply.
-deadlocks = "select deadlocks from pg_stat_database where datname = current_database()"
-assert subprocess.check_output(["psql", "-Atc", deadlocks, os.environ["DATABASE_URL"]]) == b"0\n"
+assert count_deadlocks() == 0

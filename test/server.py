@@ -9,15 +9,34 @@ import urllib.request
 TOKEN = "the-admin-token-for-this-script"
 
 
-def call(method, path, body=None):
+def open_reply(method, path, body):
     request = urllib.request.Request(
         os.environ["URL"] + path,
         data=None if body is None else json.dumps(body, ensure_ascii=False).encode(),
         headers={"authorization": f"Bearer {TOKEN}", "content-type": "application/json"},
         method=method,
     )
-    with urllib.request.urlopen(request, timeout=60) as reply:
+    return urllib.request.urlopen(request, timeout=60)
+
+
+def call(method, path, body=None):
+    with open_reply(method, path, body) as reply:
         return json.load(reply)
+
+
+def status_of(method, path, body=None):
+    try:
+        with open_reply(method, path, body) as reply:
+            reply.read()
+            return reply.status
+    except urllib.error.HTTPError as refusal:
+        return refusal.code
+
+
+def count_deadlocks():
+    """A deadlock is retried, so it would only show as a slow reply. Ask once the server has stopped."""
+    query = "select deadlocks from pg_stat_database where datname = current_database()"
+    return int(subprocess.check_output(["psql", "-Atc", query, os.environ["DATABASE_URL"]]))
 
 
 def wait_for(server):
