@@ -18,10 +18,10 @@ def write(request):
     return status
 
 
-def vessel(finds):
-    """One with a new name, and a fragment of each find."""
+def vessel(finds, name=None):
+    """One with a fragment of each find, and a new name unless it's given."""
     pieces = [{"find_id": find, "fragments": 1} for find in finds]
-    return {"name": f"Vessel {next(numbers)}", "pieces": pieces}
+    return {"name": name or f"Vessel {next(numbers)}", "pieces": pieces}
 
 
 def replace_while_deleting(catalogers, find):
@@ -32,25 +32,51 @@ def replace_while_deleting(catalogers, find):
     assert call("GET", "/vessels")["items"] == []
 
 
-def keep_about_three_vessels(find):
-    end = time.monotonic() + 20
+def keep_about_three_vessels(seconds, finds):
+    end = time.monotonic() + seconds
     while time.monotonic() < end:
-        listed = call("GET", f"/vessels?find_id={find}")["items"]
+        listed = call("GET", f"/vessels?find_id={finds[0]}")["items"]
         if len(listed) < 3:
-            assert write(("POST", "/vessels", vessel([find]))) == 201
+            assert write(("POST", "/vessels", vessel(finds))) == 201
         elif random.random() < 0.7:
-            assert write(("PUT", f"/vessels/{random.choice(listed)['id']}", vessel([find]))) in (200, 404)
+            assert write(("PUT", f"/vessels/{random.choice(listed)['id']}", vessel(finds))) in (200, 404)
         else:
             assert write(("DELETE", f"/vessels/{random.choice(listed)['id']}")) in (204, 404)
 
 
+def race_any_writes(catalogers, add_find, other_type):
+    """Each round sends some of the writes that can touch two vessels, their names or their finds."""
+    for attempt in range(200):
+        finds, names = [add_find(), add_find()], [f"Cup {attempt}", f"Jug {attempt}"]
+        paths = [f"/vessels/{call('POST', '/vessels', vessel(finds, name))['id']}" for name in names]
+        bodies = [vessel(order, name) for order in [finds, finds[::-1]] for name in names + [None]]
+        choices = [(("POST", "/vessels", random.choice(bodies)), (201, 400, 409))]
+        for path in paths:
+            choices += [(("PUT", path, body), (200, 400, 404, 409)) for body in random.sample(bodies, 3)]
+            choices += [(("DELETE", path), (204,))]
+        for path in [f"/finds/{find}" for find in finds]:
+            edit = random.choice([{"fragments": 999}, {"type_id": other_type}])
+            choices += [(("PATCH", path, edit), (200, 404, 409)), (("DELETE", path), (204, 409))]
+
+        requests, allowed = zip(*random.sample(choices, CATALOGERS))
+        statuses = list(catalogers.map(write, requests))
+        assert all(status in ones for status, ones in zip(statuses, allowed)), (requests, statuses)
+
+
 def check():
-    ware = call("POST", "/types", {"name": "Delft", "first_year": 1600, "last_year": 1802})["id"]
+    ware, other = (call("POST", "/types", {"name": name})["id"] for name in ["Delft", "Creamware"])
     layer = call("POST", "/layers", {"name": "A"})["id"]
-    find = call("POST", "/finds", {"layer_id": layer, "type_id": ware, "fragments": 1000})["id"]
+
+    def add_find():
+        return call("POST", "/finds", {"layer_id": layer, "type_id": ware, "fragments": 1000})["id"]
+
     with ThreadPoolExecutor(CATALOGERS) as catalogers:
-        replace_while_deleting(catalogers, find)
-        list(catalogers.map(keep_about_three_vessels, [find] * CATALOGERS))
+        replace_while_deleting(catalogers, add_find())
+        list(catalogers.map(keep_about_three_vessels, [20] * CATALOGERS, [[add_find()]] * CATALOGERS))
+        race_any_writes(catalogers, add_find, other)
+
+        most_pieces = [add_find() for _ in range(1000)]
+        list(catalogers.map(keep_about_three_vessels, [5] * 3, [most_pieces] * 3))
 
 
 run(check)
