@@ -33,6 +33,7 @@
 13. A merge happens whole or not at all, even while others are writing. One that's refused changes
     nothing, and says why.
 14. No request is answered or carried out with a query name ignored, apart from `/healthz`.
+15. Writes to the same vessels at the same moment all get their answers within 2 seconds.
 
 ## Other rules
 

@@ -215,6 +215,9 @@ answers into a reply. So these are only tested:
 - That no request takes over 2 seconds on a dig of 5,000 layers and 10,000 relations that's 1,000
   deep, with three catalogers at work. A merge takes longer the more finds it moves: about a second
   for 50,000, and over the 2 seconds for 100,000, or for fewer while others are writing.
+- That writes to the same vessels at once never deadlock, and each takes under 2 seconds. It's tried
+  with eight catalogers, who also edit and delete the vessels' finds, and with three on vessels of
+  1,000 pieces. Writes to vessels take turns, so each waits for those ahead of it.
 - The roles. Every route is tried as each role, while the test watches the tables that the role
   mustn't change, and each layer's phase.
 - That a cataloger can't delete a layer that's in a phase, or merge it into another. Generated

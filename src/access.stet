@@ -202,6 +202,19 @@ pub Finds is row_ids.Table {
 pub fn finds(_: Member) -> sql.Rows<Finds> { Finds.rows().read_only() }
 pub fn finds_to_change(_: Cataloger) -> sql.Writable<Finds, sql.Everyone> { Finds.rows() }
 
+type VesselTurns {}
+VesselTurns is tables.Shared { name = "vessel_turn" }
+
+// Vessels and their pieces are written by one transaction at a time, so two can't deadlock.
+pub check VesselTurn {}
+
+// This updates a row where it could just lock it, so that a transaction that had to wait starts
+// again at once, and not after it has written up to 1,000 pieces.
+pub fn take_turn(_: Cataloger, edit tx: Tx) -> VesselTurn {
+  tx.execute("update {VesselTurns.rows()} set taken = taken + 1")
+  VesselTurn {}
+}
+
 pub type Vessels {}
 Vessels is tables.Shared { name = "vessel" }
 
@@ -211,10 +224,10 @@ pub Vessels is row_ids.Table {
 }
 
 pub fn vessels(_: Member) -> sql.Rows<Vessels> { Vessels.rows().read_only() }
-pub fn vessels_to_change(_: Cataloger) -> sql.Writable<Vessels, sql.Everyone> { Vessels.rows() }
+pub fn vessels_to_change(_: VesselTurn) -> sql.Writable<Vessels, sql.Everyone> { Vessels.rows() }
 
 pub type Pieces {}
 Pieces is tables.Shared { name = "piece" }
 
 pub fn pieces(_: Member) -> sql.Rows<Pieces> { Pieces.rows().read_only() }
-pub fn pieces_to_change(_: Cataloger) -> sql.Writable<Pieces, sql.Everyone> { Pieces.rows() }
+pub fn pieces_to_change(_: VesselTurn) -> sql.Writable<Pieces, sql.Everyone> { Pieces.rows() }

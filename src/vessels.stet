@@ -8,7 +8,7 @@ import server/http { Created }
 import server/row
 import server/row_ids { Id }
 import server/verbs { Verbs }
-import ./access { Bearer, Cataloger, Member, Vessels }
+import ./access { Bearer, Cataloger, Member, VesselTurn, Vessels }
 import ./finds { Fragments }
 import ./names { Name }
 import ./paging { Paging }
@@ -63,30 +63,34 @@ fn list_vessels(member: Member, filter: Filter, paging: Paging) -> Page<Vessel> 
 }
 
 fn add_vessel(cataloger: Cataloger, edit tx: Tx, new: Details) -> Created<Vessel> {
-  type_id = type_of(cataloger.caller, edit tx, new.pieces)
+  turn = access.take_turn(cataloger, edit tx)
+  type_id = type_of(cataloger, edit tx, new.pieces)
   id = row.required(tx.execute_one<Int>("""
-    insert into {access.vessels_to_change(cataloger)} (name, type_id)
+    insert into {access.vessels_to_change(turn)} (name, type_id)
     values ({new.name}, {type_id}) returning id
     """))
-  add_pieces(cataloger, edit tx, id, type_id, new.pieces)
+  add_pieces(turn, edit tx, id, type_id, new.pieces)
   Created(read_vessel(cataloger.caller, edit tx, id))
 }
 
 fn replace_vessel(cataloger: Cataloger, edit tx: Tx, id: Int, new: Details) -> Vessel {
-  type_id = type_of(cataloger.caller, edit tx, new.pieces)
-  tx.execute("delete from {access.pieces_to_change(cataloger)} where vessel_id = {id}")
+  turn = access.take_turn(cataloger, edit tx)
+  type_id = type_of(cataloger, edit tx, new.pieces)
+  tx.execute("delete from {access.pieces_to_change(turn)} where vessel_id = {id}")
   tx.must_change("""
-    update {access.vessels_to_change(cataloger)} set name = {new.name}, type_id = {type_id}
+    update {access.vessels_to_change(turn)} set name = {new.name}, type_id = {type_id}
     where id = {id}
     """)
-  add_pieces(cataloger, edit tx, id, type_id, new.pieces)
+  add_pieces(turn, edit tx, id, type_id, new.pieces)
   read_vessel(cataloger.caller, edit tx, id)
 }
 
-// A vessel is of the type that all of its finds are.
-fn type_of(member: Member, edit tx: Tx, pieces: Pieces) -> Int {
+// A vessel is of the type that all of its finds are. Deleting or retyping a find locks it and then
+// its pieces, so this locks the finds before any piece is written, or the two could deadlock.
+fn type_of(cataloger: Cataloger, edit tx: Tx, pieces: Pieces) -> Int {
   ids = pieces.map(piece => piece.find_id)
-  types = tx.all<Int>("select type_id from {access.finds(member)} where id = any({ids})")
+  rows = access.finds_to_change(cataloger)
+  types = tx.all<Int>("select type_id from {rows} where id = any({ids}) for key share")
   if types.size != ids.size { fail bad_pieces("name a find that doesn't exist") }
   if types.any(type_id => type_id != types[0]) { fail bad_pieces("must all be of one type") }
   types[0]
@@ -98,12 +102,12 @@ fn bad_pieces(reason: error.Sentence) -> error.Error {
 
 data PieceRow is Row { vessel_id: Int, type_id: Int, find_id: Int, fragments: Int }
 
-fn add_pieces(cataloger: Cataloger, edit tx: Tx, vessel_id: Int, type_id: Int, pieces: Pieces) {
+fn add_pieces(turn: VesselTurn, edit tx: Tx, vessel_id: Int, type_id: Int, pieces: Pieces) {
   rows = pieces.map(piece => {
     PieceRow { vessel_id, type_id, find_id: piece.find_id, fragments: piece.fragments }
   })
 
-  _ = tx.insert_all(access.pieces_to_change(cataloger), rows)
+  _ = tx.insert_all(access.pieces_to_change(turn), rows)
 }
 
 fn read_vessel(member: Member, edit tx: Tx, id: Int) -> Vessel {
@@ -112,5 +116,6 @@ fn read_vessel(member: Member, edit tx: Tx, id: Int) -> Vessel {
 
 // Its fragments stay in their finds, and are free to be rejoined.
 fn delete_vessel(cataloger: Cataloger, edit tx: Tx, id: Int) {
-  tx.must_change("delete from {access.vessels_to_change(cataloger)} where id = {id}")
+  turn = access.take_turn(cataloger, edit tx)
+  tx.must_change("delete from {access.vessels_to_change(turn)} where id = {id}")
 }
