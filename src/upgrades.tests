@@ -1,12 +1,14 @@
 // Starts the server on databases that older builds left, with names that are now refused.
 import keys
 import sql
+import unicode
 import server/db { Schema }
-import server/scenarios
+import server/scenarios { start }
 import server/test_db
 import ./database { Migrations }
 import ./dig { director, server_keys }
 import ./main
+import ./names { Name }
 
 with scenarios
 with Keys, keys.KeyChecks = server_keys()
@@ -22,4 +24,85 @@ test "the server starts even if the name that an upgrade would give is taken" {
     expect names_of("layers") == ["12 A", "12  A (#2) (2)", "12 A (#2)"]
     expect director().patch("/layers/2", `{"name":"12  A (#2) (2)"}`).status() == 200
   })
+}
+
+// Adds a record of each kind, unless the older build would have refused its name.
+fn store(id: Int, name: Str) {
+  with db.Pool = db.new_pool(), db.Db = test_db.of_scene() {
+    db.transaction(tx => {
+      tx.execute("insert into pottery_type values ({id}, {name}) on conflict do nothing")
+      tx.execute("insert into phase values ({id}, {name}, 1720, 1760) on conflict do nothing")
+      tx.execute("insert into pit values ({id}, {name}) on conflict do nothing")
+      tx.execute("insert into layer values ({id}, {name}) on conflict do nothing")
+      tx.execute("insert into vessel values ({id}, {name}, 1) on conflict do nothing")
+    })
+  }
+}
+
+// Each id and name that all five kinds have, so one that differs between them goes missing.
+fn stored() -> List<(Text, Text)> {
+  rows = test_db.rows("""
+    select id, name from pottery_type intersect select id, name from phase
+    intersect select id, name from pit intersect select id, name from layer
+    intersect select id, name from vessel order by id
+    """)
+  rows.map(row => {
+    [some(id), some(name)] = row else panic("neither column can be null")
+    (id, name)
+  })
+}
+
+// What a name looks like, by the rule in NOTES.md.
+fn look_of(name: Str) -> Text {
+  shown = name.char_list().filter(char => not unicode.is_default_ignorable(char))
+  unicode.name_key(unicode.words(shown.map(char => "{char}").join("")).join(" "))
+}
+
+// Upgrades a database that has these names, and returns the new ones that were given.
+fn check_upgrade(older: [db.Step], names: [Text]) -> List<Text> {
+  var given = List<Text>()
+  test_db.run(main.main, older, autostart: false, () => {
+    for at, name in names { store(at + 1, name) }
+    before = stored()
+    start([])
+    expect scenarios.becomes_true(10s, () => director().get("/layers").end is :status(200))
+
+    after = stored()
+    expect after.map(record => record.0) == before.map(record => record.0)
+    expect Set.of(after.map(record => look_of(record.1))).size == after.size
+    for at, (id, name) in before {
+      is_first = before[..at].all(earlier => look_of(earlier.1) != look_of(name))
+      new_name = after[at].1
+      if is_first and look_of(name) != "" {
+        expect new_name == name
+      } else {
+        expect Name.of(new_name) is not none and new_name.contains("#{id}")
+        given.push(new_name)
+      }
+    }
+  })
+
+  given
+}
+
+table Stem | text: Str {
+  blank    | ""
+  short    | "12 A"
+  spaced   | "12  a"
+  numbered | "12 A (#2)"
+  long     | "x".repeat(190)
+}
+
+// Stems are few, so that names often look alike.
+data DrawnName { stem: Stem, hidden: Int where 0 <= it <= 3 }
+
+// Each name that an upgrade gives is taken in the next round, by a later record.
+test "an upgrade keeps every record and tells them apart, whichever names are taken" (
+  drawn: List<DrawnName>,
+) {
+  var names: List<Text> =
+    drawn.first_items(12).map(name => "{name.stem.text}{"\u{200b}".repeat(name.hidden)}")
+  for _ in 0..3 {
+    names += check_upgrade(Migrations.steps[..10], names).map(name => name.replace(" (", "  ("))
+  }
 }
