@@ -34,6 +34,8 @@
     nothing, and says why.
 14. No request is answered or carried out with a query name ignored, apart from `/healthz`.
 15. Writes to the same vessels at the same moment all get their answers within 2 seconds.
+16. An upgrade starts whatever names the database has, loses no record, and leaves no two of a kind
+    alike, apart from accounts.
 
 ## Other rules
 
@@ -43,7 +45,9 @@
   differ only in case, in invisible characters, in the kind or number of spaces in a gap, or in how
   an accent was typed. Letters of different alphabets count as different, even if they look alike.
 - If an older database has such names, the upgrade keeps each record and adds its id to the later or
-  blank name, as in "12 A (#7)". It first cuts that name to 175 characters.
+  blank name, as in "12 A (#7)". It first cuts that name to 175 characters. If the result looks like
+  any other record's name, it adds the lowest number from 2 that makes it free, as in "12 A (#7) (2)".
+  Names that aren't blank and look like no earlier one stay as they are.
 - An unknown name in a query is refused after a stranger (401) and a role that's too low for the route
   (403), and before the path's values or the body are looked at. It's refused even if it has no value.
 - A year is from -20000 to 9999, and a span includes both ends. A type has both years or neither.

@@ -229,5 +229,7 @@ answers into a reply. So these are only tested:
   and a lost reply for a new find.
 - That no name in a query is ignored. Every route, including a new one, is sent the names that any
   route takes, and some that none does.
+- Upgrades. The server is started on older databases with drawn names, including those that the
+  upgrade itself would give. It has to keep every record, and rename only the blank and later ones.
 - The health check, with a database that refuses connections, goes silent or hangs up.
 - Writes that race, for the few pairs in the tests, and in only some of their orders.

@@ -124,7 +124,41 @@ pub Migrations is db.Schema {
         )) collate "und-x-icu"), nfc)
         """,
     ),
-    // A stored name that's blank, or looks like an earlier record's, gets its id to tell it apart.
+    // A stored name that's blank, or looks like an earlier record's, gets its id to tell it apart,
+    // and a number too if that's taken. Two new names can't be alike, since their ids differ.
+    // This is listed ahead of the next step, which is older and fails if a new name is taken, so
+    // that it leaves that one only accounts to rename.
+    db.step(
+      "tell_names_apart",
+      """
+        do $$ declare
+          kind text; index_name text; taken jsonb;
+          record_id bigint; old_name text; new_name text; suffix text; attempt integer;
+        begin
+          for kind, index_name in values
+            ('pottery_type', 'type_name'), ('phase', 'phase_name'), ('pit', 'pit_name'),
+            ('layer', 'layer_name'), ('vessel', 'vessel_name')
+          loop
+            execute format('drop index %I', index_name);
+            execute format('select jsonb_object_agg(name_key(name), true) from %I', kind) into taken;
+            for record_id, old_name in execute format($each$
+              select id, name from %1$I where name_key(name) = ''
+                or id in (select id from %1$I except select min(id) from %1$I group by name_key(name))
+            $each$, kind) loop
+              attempt := 1;
+              loop
+                suffix := ' (#' || record_id || ')' || case attempt when 1 then '' else ' (' || attempt || ')' end;
+                new_name := ltrim(left(old_name, least(175, 200 - length(suffix))) || suffix);
+                exit when not taken ? name_key(new_name);
+                attempt := attempt + 1;
+              end loop;
+              execute format('update %I set name = $1 where id = $2', kind) using new_name, record_id;
+            end loop;
+            execute format('create unique index %I on %I (name_key(name))', index_name, kind);
+          end loop;
+        end $$
+        """,
+    ).ignorable(),
     db.step(
       "index_names_by_key",
       """

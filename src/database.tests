@@ -76,7 +76,7 @@ test "a database from before relations were recorded opens with none" {
     "insert into find (layer_id, type_id, fragments, intrusive) values (1, 1, 40, false)",
   ]
 
-  test_db.run(main.main, Migrations.steps[..12], inserts: inserts, () => {
+  test_db.run(main.main, Migrations.steps[..13], inserts: inserts, () => {
     expect director().get("/relations").json_at("items") == "[]"
     expect director().get("/dates/layers/1").json_at("by_sequence")
       == `{"earliest_date":1600,"layer_id":1}`
