@@ -81,3 +81,34 @@ test "a name has something to see" {
     expect not is_name(hidden) and not is_name("{hidden} \u{200b}") and is_name("{hidden}a")
   }
 }
+
+test "a name is taken if it matches another in capitals or in small letters" {
+  with_server(() => {
+    delft = dig.add_type("Delft", 1600, 1802)
+    ware = dig.created_id(Kind.types.add("Weißware"))
+    for name in ["WEISSWARE", "WEIẞWARE", "Weissware"] {
+      expect Kind.types.add(name).status() == 409
+    }
+
+    expect Kind.types.rename(delft, "WEISSWARE").status() == 409
+    expect Kind.types.rename(ware, "WEISSWARE").status() == 200
+
+    for (name, status) in [
+      ("ΟΔΟΣ", 201),
+      ("οδοσ", 409),
+      ("οδος", 409),
+      ("kırmızı", 201),
+      ("KIRMIZI", 409),
+      ("İznik", 201),
+      ("İZNİK", 409),
+      ("Iznik", 409),
+      ("Pâte", 201),
+      ("Pate", 201),
+    ] {
+      expect Kind.types.add(name).status() == status
+    }
+
+    expect Kind.layers.add("Straße 1").status() == 201
+    expect Kind.layers.add("STRASSE 1").status() == 409
+  })
+}

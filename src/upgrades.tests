@@ -13,6 +13,16 @@ import ./names { Name }
 with scenarios
 with Keys, keys.KeyChecks = server_keys()
 
+// The steps of the last builds that accepted "12  A" beside "12 A", and "STRASSE" beside "Straße".
+fn before_name_keys() -> List<db.Step> { Migrations.steps[..10] }
+fn before_full_case() -> List<db.Step> { Migrations.steps[..11] + Migrations.steps[12..14] }
+
+// Starts the server, and waits for its migrations.
+fn restart() {
+  start([])
+  expect scenarios.becomes_true(10s, () => director().get("/layers").end is :status(200))
+}
+
 fn names_of(kind: Str) -> List<Text> {
   page = director().get("/{kind}")
   List.filled_by(page.int_at("items.size"), at => page.text_at("items.{at}.name"))
@@ -20,9 +30,28 @@ fn names_of(kind: Str) -> List<Text> {
 
 test "the server starts even if the name that an upgrade would give is taken" {
   inserts: List<Sql> = ["insert into layer (name) values ('12 A'), ('12  A'), ('12 A (#2)')"]
-  test_db.run(main.main, Migrations.steps[..10], inserts: inserts, () => {
+  test_db.run(main.main, before_name_keys(), inserts: inserts, () => {
     expect names_of("layers") == ["12 A", "12  A (#2) (2)", "12 A (#2)"]
     expect director().patch("/layers/2", `{"name":"12  A (#2) (2)"}`).status() == 200
+  })
+}
+
+test "names that differ only in case are told apart, and a second start changes nothing" {
+  inserts: List<Sql> = [
+    "insert into pottery_type (name) values ('Weißware'), ('WEISSWARE')",
+    "insert into pit (name) values ('Straße'), ('STRASSE'), ('Strasse (#2)')",
+    "insert into layer (name) values ('A')",
+    "insert into find (layer_id, type_id, fragments, intrusive) values (1, 1, 5, false), (1, 2, 7, false)",
+  ]
+
+  test_db.run(main.main, before_full_case(), inserts: inserts, () => {
+    for _ in 0..2 {
+      expect names_of("types") == ["Weißware", "WEISSWARE (#2)"]
+      expect names_of("pits") == ["Straße", "STRASSE (#2) (2)", "Strasse (#2)"]
+      table = director().get("/tables/type-by-phase")
+      expect (table.int_at("rows.0.total"), table.int_at("rows.1.total")) == (5, 7)
+      restart()
+    }
   })
 }
 
@@ -64,8 +93,7 @@ fn check_upgrade(older: [db.Step], names: [Text]) -> List<Text> {
   test_db.run(main.main, older, autostart: false, () => {
     for at, name in names { store(at + 1, name) }
     before = stored()
-    start([])
-    expect scenarios.becomes_true(10s, () => director().get("/layers").end is :status(200))
+    restart()
 
     after = stored()
     expect after.map(record => record.0) == before.map(record => record.0)
@@ -103,6 +131,6 @@ test "an upgrade keeps every record and tells them apart, whichever names are ta
   var names: List<Text> =
     drawn.first_items(12).map(name => "{name.stem.text}{"\u{200b}".repeat(name.hidden)}")
   for _ in 0..3 {
-    names += check_upgrade(Migrations.steps[..10], names).map(name => name.replace(" (", "  ("))
+    names += check_upgrade(before_name_keys(), names).map(name => name.replace(" (", "  ("))
   }
 }
