@@ -2,6 +2,7 @@
 // and clock.
 import json
 import keys { FakeKeys }
+import unicode
 import server/db { Schema }
 import server/scenarios { Reply, TestClient, as_user }
 import server/test_db
@@ -145,4 +146,21 @@ pub fn figures(all: Str, without_intrusive: Str? = none) -> Text {
 fn fields_of(summary: Str) -> Text {
   [total, dated, mean] = summary.words().list() else panic("a summary has three figures")
   "\"total\":{total},\"dated\":{dated},\"mean_date\":{mean}"
+}
+
+// A plain model of the rule for names in NOTES.md. Two are the same if this gives the same for
+// both.
+pub fn look_of(name: Str) -> Text {
+  shown = name.char_list().filter(char => not unicode.is_default_ignorable(char))
+  spaced = unicode.words(shown.map(char => "{char}").join("")).join(" ")
+
+  // İ folds to an i and a dot above, which comes after any marks below.
+  var look = "", is_on_i = false
+  for char in unicode.nfd(unicode.fold_full(unicode.nfd(spaced))).replace("ı", "i").chars {
+    if is_on_i and char == '\u{307}' { continue }
+    is_on_i = char == 'i' or (is_on_i and char is '\u{323}' | '\u{328}')
+    look.push_char(char)
+  }
+
+  look
 }

@@ -1,7 +1,8 @@
 import json
 import keys
 import server/scenarios { Reply }
-import ./dig { director, server_keys, with_server }
+import server/test_db
+import ./dig { director, look_of, server_keys, with_server }
 
 with scenarios
 with Keys, keys.KeyChecks = server_keys()
@@ -110,5 +111,60 @@ test "a name is taken if it matches another in capitals or in small letters" {
 
     expect Kind.layers.add("Straße 1").status() == 201
     expect Kind.layers.add("STRASSE 1").status() == 409
+  })
+}
+
+// The database has to count two of these names as one just when the model does.
+fn check_keys(names: [Text]) {
+  rows = test_db.rows("""
+    select name_key(name) from unnest({names}::text[]) with ordinality as sent (name, at) order by at
+    """)
+
+  var first_by_key = Map<Text?, Text>(), first_by_look = Map<Text, Text>()
+  for at, name in names {
+    expect first_by_key.get_or_insert(rows[at][0], name)
+      == first_by_look.get_or_insert(look_of(name), name)
+  }
+}
+
+test "every letter is the same as its capital and its small form, and as no other letter" {
+  with_server(() => {
+    // The database's version of Unicode may be older than Stet's.
+    letters = allowed(
+      char => unicode.is_upper(char) or unicode.is_lower(char) or unicode.fold_char(char) != char
+    ).map(char => "{char}")
+    newer = test_db.rows("""
+      select letter from unnest({letters}::text[]) letter where letter collate "und-x-icu" !~ '[[:print:]]'
+      """)
+      .filter_map(row => row[0])
+    expect newer.size < letters.size / 20
+
+    var names = List<Text>()
+    for letter in letters {
+      forms: List<Text> = [
+        letter,
+        unicode.upper(letter),
+        unicode.lower(letter),
+        unicode.nfd(letter),
+      ]
+      names += forms.filter(form => not newer.has(form))
+    }
+
+    check_keys(names)
+  })
+}
+
+test "the letters whose case is irregular are told apart rightly beside each other and with accents" {
+  with_server(() => {
+    // The first is empty.
+    parts = " I i İ ı Į í ﬁ f s ß ẞ ſ Σ σ ς ż z \u{307} \u{301} \u{323}".split(' ').list()
+    var names = List<Text>()
+    for first in parts {
+      for second in parts {
+        for third in parts { names.push("{first}{second}{third}") }
+      }
+    }
+
+    check_keys(names)
   })
 }

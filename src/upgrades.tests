@@ -6,7 +6,7 @@ import server/db { Schema }
 import server/scenarios { start }
 import server/test_db
 import ./database { Migrations }
-import ./dig { director, server_keys }
+import ./dig { director, look_of, server_keys }
 import ./main
 import ./names { Name }
 
@@ -81,12 +81,6 @@ fn stored() -> List<(Text, Text)> {
   })
 }
 
-// What a name looks like, by the rule in NOTES.md.
-fn look_of(name: Str) -> Text {
-  shown = name.char_list().filter(char => not unicode.is_default_ignorable(char))
-  unicode.name_key(unicode.words(shown.map(char => "{char}").join("")).join(" "))
-}
-
 // Upgrades a database that has these names, and returns the new ones that were given.
 fn check_upgrade(older: [db.Step], names: [Text]) -> List<Text> {
   var given = List<Text>()
@@ -118,19 +112,22 @@ table Stem | text: Str {
   short    | "12 A"
   spaced   | "12  a"
   numbered | "12 A (#2)"
+  small    | "Straße"
+  capitals | "STRASSE"
   long     | "x".repeat(190)
 }
 
 // Stems are few, so that names often look alike.
 data DrawnName { stem: Stem, hidden: Int where 0 <= it <= 3 }
 
-// Each name that an upgrade gives is taken in the next round, by a later record.
+// Each name that an upgrade gives is taken in the next round, in capitals, by a later record.
 test "an upgrade keeps every record and tells them apart, whichever names are taken" (
   drawn: List<DrawnName>,
 ) {
   var names: List<Text> =
     drawn.first_items(12).map(name => "{name.stem.text}{"\u{200b}".repeat(name.hidden)}")
+  older = each(before_name_keys(), before_full_case())
   for _ in 0..3 {
-    names += check_upgrade(before_name_keys(), names).map(name => name.replace(" (", "  ("))
+    names += check_upgrade(older, names).map(name => unicode.upper(name))
   }
 }
