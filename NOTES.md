@@ -44,6 +44,8 @@
   It's kept as it was typed. Apart from accounts, two records of one kind can't have names that
   differ only in case, in invisible characters, in the kind or number of spaces in a gap, or in how
   an accent was typed. Letters of different alphabets count as different, even if they look alike.
+- Two names differ only in case if they match in capitals or in small letters. Which letters have a
+  case goes by the database's version of Unicode.
 - If an older database has such names, the upgrade keeps each record and adds its id to the later or
   blank name, as in "12 A (#7)". It first cuts that name to 175 characters. If the result looks like
   any other record's name, it adds the lowest number from 2 that makes it free, as in "12 A (#7) (2)".

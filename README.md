@@ -92,6 +92,10 @@ Anyone who's signed in can read everything but the accounts.
 - Catalogers may move finds and rename layers, even in a phase, since correcting the catalog is their
   job. Such a correction can clear a flag, as when the find at fault is moved to another layer.
 - `POST /accounts/:id/token` gives an account a new bearer token, which ends its last one.
+- Apart from accounts, a name gets 409 if it matches another of its kind in capitals or in small
+  letters. So ß, ẞ and ss are one, as are σ and ς. A name's language isn't known, so **I, i, İ and ı
+  count as one letter.** Other accents tell names apart. If an older database has such a pair, the
+  upgrade adds its id to the later name, as in "WEISSWARE (#2)".
 - A list has up to 200 `items`, or fewer with `?limit=`. If it has a `next`, pass that as `?after=` for
   the following page.
 - A query name that a route doesn't take gets 400, as an unknown field in a body does, and its `field`
@@ -229,6 +233,8 @@ answers into a reply. So these are only tested:
   and a lost reply for a new find.
 - That no name in a query is ignored. Every route, including a new one, is sent the names that any
   route takes, and some that none does.
+- Which names count as one. The database's rule is compared with a plain model, for every letter that
+  has a case.
 - Upgrades. The server is started on older databases with drawn names, including those that the
   upgrade itself would give. It has to keep every record, and rename only the blank and later ones.
 - The health check, with a database that refuses connections, goes silent or hangs up.

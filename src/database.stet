@@ -124,6 +124,20 @@ pub Migrations is db.Schema {
         )) collate "und-x-icu"), nfc)
         """,
     ),
+    // Small letters alone don't settle case, since ß and ss have the same capitals, as do σ and ς,
+    // and ı and i. So the key goes on to capitals and back. İ is then an i with a dot above, after
+    // any marks below it, and loses that dot. The next step moves the indexes to this key.
+    db.step(
+      "fold_case_in_name_key",
+      """
+        alter function name_key rename to name_in_small_letters;
+        create function name_key(name text) returns text language sql immutable
+        return normalize(regexp_replace(
+          lower(upper(normalize(name_in_small_letters(name), nfd) collate "und-x-icu")),
+          'i([\\u0316-\\u033c]*)\\u0307+', 'i\\1', 'g'
+        ), nfc)
+        """,
+    ).ignorable(),
     // A stored name that's blank, or looks like an earlier record's, gets its id to tell it apart,
     // and a number too if that's taken. Two new names can't be alike, since their ids differ.
     // This is listed ahead of the next step, which is older and fails if a new name is taken, so

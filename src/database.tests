@@ -76,7 +76,8 @@ test "a database from before relations were recorded opens with none" {
     "insert into find (layer_id, type_id, fragments, intrusive) values (1, 1, 40, false)",
   ]
 
-  test_db.run(main.main, Migrations.steps[..13], inserts: inserts, () => {
+  older = Migrations.steps[..11] + Migrations.steps[13..14]
+  test_db.run(main.main, older, inserts: inserts, () => {
     expect director().get("/relations").json_at("items") == "[]"
     expect director().get("/dates/layers/1").json_at("by_sequence")
       == `{"earliest_date":1600,"layer_id":1}`

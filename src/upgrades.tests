@@ -15,7 +15,7 @@ with Keys, keys.KeyChecks = server_keys()
 
 // The steps of the last builds that accepted "12  A" beside "12 A", and "STRASSE" beside "Straße".
 fn before_name_keys() -> List<db.Step> { Migrations.steps[..10] }
-fn before_full_case() -> List<db.Step> { Migrations.steps[..11] + Migrations.steps[12..14] }
+fn before_full_case() -> List<db.Step> { Migrations.steps[..11] + Migrations.steps[13..15] }
 
 // Starts the server, and waits for its migrations.
 fn restart() {
