@@ -2,8 +2,7 @@
 
 ## Open questions about the spec
 
-- Should a cataloger be able to merge two layers of the same phase? The phase would keep its finds
-  but lose a layer, which rule 7 forbids. So for now that gets 403, and the director has to do it.
+None.
 
 ## Rules that must always hold
 
@@ -83,6 +82,8 @@
   ends. It stops after 20.
 - A merge is checked in this order: `:id` (404), `into_id` (400), a cataloger's right to remove the
   layer (403), and then the layers between (409). A body that can't be read gets 400 before those.
+- A cataloger can't merge two layers of the same phase (403), since the phase would lose a layer. They
+  may merge a layer with no phase into one that has one, since they may move its finds anyway.
 - A merge deletes no pit or phase, even one that it leaves with no layers.
 - If several layers give a deposit's date by sequence, it names one of its own before any beneath
   them, and then the lowest id.
@@ -90,8 +91,9 @@
   several layers beneath are equally late, a flag names the lowest id.
 - Flags are in order of layer id. For one layer, the flag for its own finds comes first, then
   `over_later_finds`, and then `over_later_phase`.
-- No request should fail or take over 2 seconds on a dig of 5,000 layers and 10,000 relations, even
-  if it's 1,000 layers deep with many routes down. Those sizes aren't limits.
+- No request should fail or take over 2 seconds on a dig of up to 5,000 layers, 10,000 relations and
+  100,000 finds, even if it's 1,000 layers deep with many routes down. That's for up to 3,000 finds in
+  a layer that's merged away, and three reports at once. More is still accepted, and may be slower.
 - Phases may overlap, and one with no layers still has a column in the table.
 - The admin's token has no account, so deleting every account doesn't lock the director out.
 - What one account stores isn't limited, since the team is trusted.

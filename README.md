@@ -61,6 +61,10 @@ Now 12A can't be put over the yard. That gets 409:
 `GET /healthz` needs no token. It gives 200 with `ok` while the database can be reached, and 503
 while it can't. It may lag by a few seconds, and recovers with no restart.
 
+A request is answered within 2 seconds on a dig of up to 5,000 layers, 10,000 relations and 100,000
+finds, with up to 3,000 finds in a layer that's merged away, and three reports at once. More is still
+accepted, and may be slower.
+
 **Restoring a backup brings back the accounts and tokens that were ended since it was made.** So
 before the team is let back in, the director should sign in with the admin's token, which isn't in
 the backup, and go through `GET /accounts`:
@@ -217,8 +221,8 @@ answers into a reply. So these are only tested:
   layers its refusal names. So it's only tested that a merge leaves each type's totals as they were,
   and that it's saved whole or not at all, under faults and beside other writes.
 - That no request takes over 2 seconds on a dig of 5,000 layers and 10,000 relations that's 1,000
-  deep, with three catalogers at work. A merge takes longer the more finds it moves: about a second
-  for 50,000, and over the 2 seconds for 100,000, or for fewer while others are writing.
+  deep. That's tried with three catalogers at work, and with 100,000 finds, three reports at once and
+  a merge that moves 3,000 finds.
 - That writes to the same vessels at once never deadlock, and each takes under 2 seconds. It's tried
   with eight catalogers, who also edit and delete the vessels' finds, and with three on vessels of
   1,000 pieces. Writes to vessels take turns, so each waits for those ahead of it.

@@ -79,5 +79,5 @@ def check():
         list(catalogers.map(keep_about_three_vessels, [5] * 3, [most_pieces] * 3))
 
 
-run(check)
+run(check, alone=True)
 assert count_deadlocks() == 0

@@ -1,4 +1,5 @@
 """Starts the built server and calls it, for the scripts in this folder."""
+import fcntl
 import json
 import os
 import subprocess
@@ -57,8 +58,10 @@ def every_page(path, send=call):
         yield from page["items"]
 
 
-def run(check):
-    with open("server.log", "w") as log:
+def run(check, alone=False):
+    """Scripts run side by side. One that keeps every core busy runs `alone`, or it would upset the times."""
+    with open(__file__) as lock, open("server.log", "w") as log:
+        fcntl.flock(lock, fcntl.LOCK_EX if alone else fcntl.LOCK_SH)
         server = subprocess.Popen(
             [os.environ["PROGRAM"]], env={**os.environ, "ADMIN_TOKEN": TOKEN}, stderr=log
         )
