@@ -2,7 +2,9 @@
 
 ## Open questions about the spec
 
-None.
+- Should rule 15 name a number of writers? Writes to vessels take turns, and one of 1,000 pieces takes
+  about 0.1 s. Eight catalogers who send those without pause wait up to 1.6 s, so a dozen could wait
+  over 2. With a few pieces each, 32 wait under 0.2 s. For now nobody is refused.
 
 ## Rules that must always hold
 
