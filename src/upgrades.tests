@@ -124,6 +124,7 @@ data DrawnName { stem: Stem, hidden: Int where 0 <= it <= 3 }
 test "an upgrade keeps every record and tells them apart, whichever names are taken" (
   drawn: List<DrawnName>,
 ) {
+  set_time_limit(120s)
   var names: List<Text> =
     drawn.first_items(12).map(name => "{name.stem.text}{"\u{200b}".repeat(name.hidden)}")
   older = each(before_name_keys(), before_full_case())
