@@ -5,17 +5,10 @@ import random
 import time
 from concurrent.futures import ThreadPoolExecutor
 
-from server import call, count_deadlocks, run, status_of
+from server import call, count_deadlocks, run, write
 
 CATALOGERS = 8
 numbers = itertools.count()
-
-
-def write(request):
-    began = time.monotonic()
-    status = status_of(*request)
-    assert time.monotonic() - began < 2, request
-    return status
 
 
 def vessel(finds, name=None):

@@ -10,7 +10,7 @@ import urllib.request
 TOKEN = "the-admin-token-for-this-script"
 
 
-def open_reply(method, path, body):
+def open_reply(method, path, body=None):
     request = urllib.request.Request(
         os.environ["URL"] + path,
         data=None if body is None else json.dumps(body, ensure_ascii=False).encode(),
@@ -25,13 +25,21 @@ def call(method, path, body=None):
         return json.load(reply)
 
 
-def status_of(method, path, body=None):
+def answer_to(request):
+    """Returns the status and any JSON. The answer has to come within 2 seconds, even if it's a refusal."""
+    began = time.monotonic()
     try:
-        with open_reply(method, path, body) as reply:
-            reply.read()
-            return reply.status
+        reply = open_reply(*request)
     except urllib.error.HTTPError as refusal:
-        return refusal.code
+        reply = refusal
+    with reply:
+        body = json.loads(reply.read() or "null")
+    assert time.monotonic() - began < 2, request
+    return reply.status, body
+
+
+def write(request):
+    return answer_to(request)[0]
 
 
 def count_deadlocks():
