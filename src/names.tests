@@ -114,6 +114,22 @@ test "a name is taken if it matches another in capitals or in small letters" {
   })
 }
 
+test "a taken name is refused last, and two names are traded by way of a spare one" {
+  with_server(() => {
+    _ = (dig.add_layer("A"), dig.add_layer("B"), dig.add_layer("C"))
+    expect Kind.layers.rename(99, "B").status() == 404
+    refusal = director().patch("/layers/1", `{"name":"B","pit_id":99}`)
+    expect refusal.status() == 400 and refusal.text_at("field") == "pit_id"
+
+    for (id, name) in [(1, "Spare"), (2, "A"), (1, "B"), (1, "b")] {
+      expect Kind.layers.rename(id, name).status() == 200
+    }
+
+    layers = director().get("/layers")
+    expect List.filled_by(3, at => layers.text_at("items.{at}.name")) == ["b", "A", "C"]
+  })
+}
+
 // The database has to count two of these names as one just when the model does.
 fn check_keys(names: [Text]) {
   rows = test_db.rows("""

@@ -1,10 +1,10 @@
 #!/usr/bin/env python3
-"""Has the built server give records each other's names at once. No write may take over 2 seconds."""
+"""Has the built server write names that clash at once. No write may deadlock, or take over 2 seconds."""
 import random
 import time
 from concurrent.futures import ThreadPoolExecutor
 
-from server import answer_to, call, count_deadlocks, run
+from server import answer_to, call, count_deadlocks, run, write
 
 WRITERS = 8
 TAKEN = (409, {"error": "That name is taken."})
@@ -17,8 +17,16 @@ def rename(kind, id, name):
     return "PATCH", f"/{kind}/{id}", {"name": name}
 
 
+def add(kind, name):
+    return "POST", f"/{kind}", {"name": name, **KINDS[kind]}
+
+
+def listed(kind, field):
+    return [record[field] for record in call("GET", f"/{kind}")["items"]]
+
+
 def names_of(kind):
-    return [record["name"] for record in call("GET", f"/{kind}")["items"]]
+    return listed(kind, "name")
 
 
 def trade_two_names(writers, kind):
@@ -43,15 +51,52 @@ def pass_three_names_round(writers):
     assert names_of("layers") == ["A", "B", "C"]
 
 
+def give_two_layers_one_name(writers):
+    for _ in range(50):
+        statuses = list(writers.map(write, [rename("layers", 1, "D"), rename("layers", 2, "D")]))
+        assert (statuses, names_of("layers")) in [([200, 409], list("DBC")), ([409, 200], list("ADC"))]
+        assert [write(rename("layers", 1, "A")), write(rename("layers", 2, "B"))] == [200, 200]
+
+
+def keep_about_three_of_each(seconds, kinds, names):
+    """Draws from every write that gives a name or frees one."""
+    end = time.monotonic() + seconds
+    while time.monotonic() < end:
+        kind, name = random.choice(kinds), random.choice(names)
+        ids = listed(kind, "id")
+        if len(ids) < 3:
+            assert write(add(kind, name)) in (201, 409)
+            continue
+
+        id, other = random.sample(ids, 2)
+        choices = [(rename(kind, id, name), (200, 404, 409))] * 4
+        choices += [(add(kind, name), (201, 409)), (("DELETE", f"/{kind}/{id}"), (204, 404))]
+        if kind == "layers":
+            choices += [(("POST", f"/layers/{id}/merge", {"into_id": other}), (200, 400, 404))]
+        request, allowed = random.choice(choices)
+        assert write(request) in allowed, request
+
+
+def race_any_names(writers, seconds, kinds, names):
+    list(writers.map(lambda _: keep_about_three_of_each(seconds, kinds, names), range(WRITERS)))
+    for kind in kinds:
+        looks = [name.upper() for name in names_of(kind)]
+        assert len(set(looks)) == len(looks), (kind, looks)
+
+
 def check():
-    for kind, fields in KINDS.items():
-        assert [call("POST", f"/{kind}", {"name": name, **fields})["id"] for name in "ABC"] == [1, 2, 3]
+    for kind in KINDS:
+        assert [call(*add(kind, name))["id"] for name in "ABC"] == [1, 2, 3]
 
     with ThreadPoolExecutor(WRITERS) as writers:
         for kind in KINDS:
             trade_two_names(writers, kind)
         list(writers.map(keep_trading, [15] * WRITERS))
         pass_three_names_round(writers)
+        give_two_layers_one_name(writers)
+        race_any_names(writers, 20, list(KINDS), list("ABCD"))
+        for kind in KINDS:
+            race_any_names(writers, 2, [kind], ["A", "a", "B", "b", "C", "ß", "SS", "ss"])
 
 
 run(check, alone=True)
