@@ -2,9 +2,7 @@
 
 ## Open questions about the spec
 
-- Should rule 15 name a number of writers? Writes to vessels take turns, and one of 1,000 pieces takes
-  about 0.1 s. Eight catalogers who send those without pause wait up to 1.6 s, so a dozen could wait
-  over 2. With a few pieces each, 32 wait under 0.2 s. For now nobody is refused.
+None.
 
 ## Rules that must always hold
 
@@ -34,9 +32,12 @@
 13. A merge happens whole or not at all, even while others are writing. One that's refused changes
     nothing, and says why.
 14. No request is answered or carried out with a query name ignored, apart from `/healthz`.
-15. Writes to the same vessels at the same moment all get their answers within 2 seconds.
+15. With up to eight writers at once, every write gets its answer within 2 seconds, even if they write
+    to the same vessels or their names clash. More are still accepted, and may be slower.
 16. An upgrade starts whatever names the database has, loses no record, and leaves no two of a kind
     alike, apart from accounts.
+17. Two records of one kind never share a name, apart from accounts, even if both are given it at the
+    same moment.
 
 ## Other rules
 

@@ -62,8 +62,9 @@ Now 12A can't be put over the yard. That gets 409:
 while it can't. It may lag by a few seconds, and recovers with no restart.
 
 A request is answered within 2 seconds on a dig of up to 5,000 layers, 10,000 relations and 100,000
-finds, with up to 3,000 finds in a layer that's merged away, and three reports at once. More is still
-accepted, and may be slower.
+finds, with up to 3,000 finds in a layer that's merged away, and three reports at once. That's for up
+to eight writers at the same moment, even if they write to the same vessels or their names clash. More
+is still accepted, and may be slower.
 
 **Restoring a backup brings back the accounts and tokens that were ended since it was made.** So
 before the team is let back in, the director should sign in with the admin's token, which isn't in
@@ -100,6 +101,7 @@ Anyone who's signed in can read everything but the accounts.
   letters. So ß, ẞ and ss are one, as are σ and ς. A name's language isn't known, so **I, i, İ and ı
   count as one letter.** Other accents tell names apart. If an older database has such a pair, the
   upgrade adds its id to the later name, as in "WEISSWARE (#2)".
+- To trade two names, go by way of a spare one. Two renames that are sent together both get 409.
 - A list has up to 200 `items`, or fewer with `?limit=`. If it has a `next`, pass that as `?after=` for
   the following page.
 - A query name that a route doesn't take gets 400, as an unknown field in a body does, and its `field`
@@ -226,6 +228,8 @@ answers into a reply. So these are only tested:
 - That writes to the same vessels at once never deadlock, and each takes under 2 seconds. It's tried
   with eight catalogers, who also edit and delete the vessels' finds, and with three on vessels of
   1,000 pieces. Writes to vessels take turns, so each waits for those ahead of it.
+- That writes whose names clash never deadlock, and each takes under 2 seconds. It's tried with eight
+  writers who add, rename, delete and merge a few types, phases, pits and layers.
 - The roles. Every route is tried as each role, while the test watches the tables that the role
   mustn't change, and each layer's phase.
 - That a cataloger can't delete a layer that's in a phase, or merge it into another. Generated

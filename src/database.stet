@@ -211,6 +211,31 @@ pub Migrations is db.Schema {
       "create_vessel_turn",
       "create table vessel_turn (taken bigint not null); insert into vessel_turn values (0)",
     ).ignorable(),
+    // A unique index makes a rename wait for any write to the record that has the name, so two that
+    // trade names would deadlock. So a rename first locks the name that it frees and the one that
+    // it takes, in a fixed order. Names share 1,024 locks, or renaming a whole table at once could
+    // use up the database's. Vessels need none, since their writes take turns.
+    db.step(
+      "lock_names_to_rename",
+      """
+        create function lock_names() returns trigger language plpgsql as $$ declare
+          freed integer := hashtext(name_key(old.name)) & 1023;
+          taken integer := hashtext(name_key(new.name)) & 1023;
+        begin
+          perform pg_advisory_xact_lock(tg_relid::integer, least(freed, taken));
+          perform pg_advisory_xact_lock(tg_relid::integer, greatest(freed, taken));
+          return new;
+        end $$;
+        create trigger lock_names before update on pottery_type
+          for each row when (old.name <> new.name) execute function lock_names();
+        create trigger lock_names before update on phase
+          for each row when (old.name <> new.name) execute function lock_names();
+        create trigger lock_names before update on pit
+          for each row when (old.name <> new.name) execute function lock_names();
+        create trigger lock_names before update on layer
+          for each row when (old.name <> new.name) execute function lock_names()
+        """,
+    ).ignorable(),
   ]
 }
 
