@@ -1,0 +1,68 @@
+#!/usr/bin/env python3
+"""Has eight writers send the largest writes without pause, on a dig that's as large as NOTES.md covers.
+No write may fail, deadlock, or take over 2 seconds."""
+import itertools
+import os
+import random
+import subprocess
+import time
+from concurrent.futures import ThreadPoolExecutor
+
+from server import answer_to, call, count_deadlocks, run, write
+
+WRITERS = 8
+numbers = itertools.count()
+
+# Each layer lies over the two before it. Each writer has one of 3,000 finds, and a type for just those.
+STATEMENTS = f"""
+    insert into pottery_type (name) select 'Ware ' || n from generate_series(1, {WRITERS} + 1) n;
+    insert into layer (name) select 'Layer ' || n from generate_series(1, 4990) n;
+    insert into relation (above_id, below_id)
+      select n, n - down from generate_series(3, 4990) n, generate_series(1, 2) down;
+    insert into find (layer_id, type_id, fragments, intrusive)
+      select 300 * writer, writer, 1000, false
+      from generate_series(1, {WRITERS}) writer, generate_series(1, 3000) order by writer;
+    insert into find (layer_id, type_id, fragments, intrusive)
+      select 2500 + n % 2490, {WRITERS} + 1, 1, false from generate_series(1, 75000) n;
+    analyze layer, relation, find
+    """
+
+
+def full_layer(writer):
+    return call("GET", f"/finds?type_id={writer}&limit=1")["items"][0]["layer_id"]
+
+
+def merge(writer):
+    kept = call("POST", "/layers", {"name": f"Merged {next(numbers)}"})["id"]
+    assert write(("POST", f"/layers/{full_layer(writer)}/merge", {"into_id": kept})) == 200
+
+
+def relate(writer):
+    """Adds a relation that's the writer's own, and takes it back."""
+    pair = {"above_id": random.randrange(4000, 4990), "below_id": 3000 + writer}
+    status, added = answer_to(("POST", "/relations", pair))
+    assert status == 201 and write(("DELETE", f"/relations/{added['id']}")) == 204
+
+
+def race(writers, seconds, jobs):
+    end = time.monotonic() + seconds
+
+    def keep_at(writer, job):
+        while time.monotonic() < end:
+            job(writer)
+
+    list(writers.map(keep_at, range(1, WRITERS + 1), jobs))
+
+
+def check():
+    subprocess.run(["psql", "-q", "-c", STATEMENTS, os.environ["DATABASE_URL"]], check=True)
+    with ThreadPoolExecutor(WRITERS) as writers:
+        race(writers, 5, [merge] + [relate] * 7)
+        race(writers, 5, [merge] * 8)
+
+    rows = call("GET", "/tables/type-by-phase")["rows"]
+    assert [row["total"] for row in rows[:WRITERS]] == [3000 * 1000] * WRITERS
+
+
+run(check, alone=True)
+assert count_deadlocks() == 0
