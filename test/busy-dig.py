@@ -44,6 +44,25 @@ def relate(writer):
     assert status == 201 and write(("DELETE", f"/relations/{added['id']}")) == 204
 
 
+def rejoin(writer):
+    pieces = [{"find_id": find, "fragments": 1} for find in range(1, 1001)]
+    name = random.choice([f"Vessel {writer}"] * 3 + ["Vessel 1"])
+    expected = 200 if name == f"Vessel {writer}" else 409
+    assert write(("PUT", f"/vessels/{writer}", {"name": name, "pieces": pieces})) == expected
+
+
+def correct(_writer):
+    """Writes to what the first writer's merge is changing: its finds, and a layer that it's related to."""
+    layer, neighbor, find = full_layer(1), 301, random.randrange(2990, 3000)
+    request, allowed = random.choice([
+        (("PATCH", f"/finds/{find}", {"layer_id": random.choice([layer, neighbor])}), (200, 400)),
+        (("POST", "/finds", {"layer_id": neighbor, "type_id": WRITERS + 1, "fragments": 1}), (201,)),
+        (("PATCH", f"/layers/{layer}", {"name": f"Layer {neighbor}"}), (404, 409)),
+        (("DELETE", f"/layers/{neighbor}"), (409,)),
+    ])
+    assert write(request) in allowed, request
+
+
 def race(writers, seconds, jobs):
     end = time.monotonic() + seconds
 
@@ -56,9 +75,16 @@ def race(writers, seconds, jobs):
 
 def check():
     subprocess.run(["psql", "-q", "-c", STATEMENTS, os.environ["DATABASE_URL"]], check=True)
+    for writer in range(1, WRITERS + 1):
+        call("POST", "/vessels", {"name": f"Vessel {writer}", "pieces": [{"find_id": 1, "fragments": 1}]})
+
+    jobs = [merge, relate, rejoin, correct]
     with ThreadPoolExecutor(WRITERS) as writers:
         race(writers, 5, [merge] + [relate] * 7)
         race(writers, 5, [merge] * 8)
+        race(writers, 5, [rejoin] * 8)
+        for _ in range(5):
+            race(writers, 2, [merge] + random.choices(jobs, k=7))
 
     rows = call("GET", "/tables/type-by-phase")["rows"]
     assert [row["total"] for row in rows[:WRITERS]] == [3000 * 1000] * WRITERS
