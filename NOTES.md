@@ -97,6 +97,9 @@ None.
 - No request should fail or take over 2 seconds on a dig of up to 5,000 layers, 10,000 relations and
   100,000 finds, even if it's 1,000 layers deep with many routes down. That's for up to 3,000 finds in
   a layer that's merged away, and three reports at once. More is still accepted, and may be slower.
+- Writes to vessels wait in line, in the order that they came. New relations share another line with
+  merging away or deleting a layer that's in a relation or has over 100 finds. A write that has waited
+  30 seconds gets 503. Each copy of the server has its own lines.
 - Phases may overlap, and one with no layers still has a column in the table.
 - The admin's token has no account, so deleting every account doesn't lock the director out.
 - What one account stores isn't limited, since the team is trusted.

@@ -226,8 +226,10 @@ answers into a reply. So these are only tested:
   deep. That's tried with three catalogers at work, and with 100,000 finds, three reports at once and
   a merge that moves 3,000 finds.
 - That writes to the same vessels at once never deadlock, and each takes under 2 seconds. It's tried
-  with eight catalogers, who also edit and delete the vessels' finds, and with three on vessels of
-  1,000 pieces. Writes to vessels take turns, so each waits for those ahead of it.
+  with eight catalogers, who also edit and delete the vessels' finds. Writes to vessels take turns, so
+  each waits for those ahead of it.
+- That each of eight writers is answered within 2 seconds on the largest dig, in any mix of merges of
+  3,000 finds, new relations, vessels of 1,000 pieces and corrections. That's tried on one server.
 - That writes whose names clash never deadlock, and each takes under 2 seconds. It's tried with eight
   writers who add, rename, delete and merge a few types, phases, pits and layers.
 - The roles. Every route is tried as each role, while the test watches the tables that the role

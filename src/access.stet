@@ -8,6 +8,7 @@ import sql { Row }
 import server/auth
 import server/db { Tx }
 import server/http { SignedIn, Staff }
+import server/row
 import server/row_ids
 import server/tables
 import server/verbs
@@ -201,6 +202,15 @@ pub Finds is row_ids.Table {
 
 pub fn finds(_: Member) -> sql.Rows<Finds> { Finds.rows().read_only() }
 pub fn finds_to_change(_: Cataloger) -> sql.Writable<Finds, sql.Everyone> { Finds.rows() }
+
+// Whether a layer is in a relation, or has over 100 finds. It's asked before a caller is admitted,
+// so it takes none, and the answer is only for choosing who waits in line.
+pub fn is_slow_to_remove(layer_id: Int) -> Bool {
+  row.required(db.one<Bool>("""
+    select exists (select from {Relations.rows()} where {layer_id} in (above_id, below_id))
+      or exists (select from {Finds.rows()} where layer_id = {layer_id} offset 100)
+    """))
+}
 
 type VesselTurns {}
 VesselTurns is tables.Shared { name = "vessel_turn" }

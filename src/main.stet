@@ -23,6 +23,7 @@ import ./pottery_types
 import ./relations
 import ./type_table
 import ./vessels
+import ./waiting
 
 fn add_routes(edit router: http.Router<Bearer>) {
   pottery_types.add_routes(edit router)
@@ -70,6 +71,7 @@ pub fn main() {
         request => access.sign_in(request, admin_token),
         conflicts.respond,
         add_routes,
+        order: waiting.InLine { max_body: http_config.max_body },
       )
     }
   })

@@ -1,0 +1,39 @@
+import keys
+import tasks
+import server/scenarios
+import ./dig { add_member, director, server_keys, with_server }
+import ./writes
+
+with scenarios
+with Keys, keys.KeyChecks = server_keys()
+
+test "no write waits for another whose body is still arriving" {
+  with_server(() => {
+    writes.set_up()
+    slow = add_member("dee", "director").with_slow_body(5s)
+    write = each(writes.all())
+    body = if write.body == "" { `{    }` } else { write.body }
+    took = tasks.map_index(2, i => {
+      if i == 1 { scenarios.wait(200ms) }
+      began = Clock.monotonic()
+      _ = (if i == 0 { slow } else { director() }).call(write.method, write.path(), body)
+      Clock.monotonic() - began
+    })
+
+    expect took[0] > 2s and took[1] < 1s
+  })
+}
+
+test "a body that's too large is refused after a role that's too low, and changes nothing" {
+  with_server(() => {
+    writes.set_up()
+    (researcher, before) = (add_member("ray", "researcher"), writes.records())
+    for write in writes.all() {
+      body = write.body.pad_end(65_537)
+      expect researcher.call(write.method, write.path(), body).status() == 403
+      expect director().call(write.method, write.path(), body).status() == 413
+    }
+
+    expect writes.records() == before
+  })
+}
