@@ -221,7 +221,7 @@ answers into a reply. So these are only tested:
   that's inserted by hand isn't checked.
 - What a merge does to the finds and the relations, that it's checked for a loop first, and which
   layers its refusal names. So it's only tested that a merge leaves each type's totals as they were,
-  and that it's saved whole or not at all, under faults and beside other writes.
+  and that it's saved whole or not at all, under faults and beside other writes, on one server or two.
 - That no request takes over 2 seconds on a dig of 5,000 layers and 10,000 relations that's 1,000
   deep. That's tried with three catalogers at work, and with 100,000 finds, three reports at once and
   a merge that moves 3,000 finds.

@@ -1,9 +1,10 @@
 #!/usr/bin/env python3
-"""Has the built server merge two layers into each other at once, while finds are added to both."""
+"""Has the built server merge two layers into each other at once, while finds are added to both. Then
+two copies of it race merges with other changes to relations, since one would have those wait in line."""
 import urllib.error
 from concurrent.futures import ThreadPoolExecutor
 
-from server import call, count_deadlocks, run
+from server import call, count_deadlocks, run, serving, write
 
 
 def post(request):
@@ -13,6 +14,30 @@ def post(request):
         return 200
     except urllib.error.HTTPError as refusal:
         return refusal.code
+
+
+def race_on_two_copies(catalogers):
+    def race(*posts):
+        return list(catalogers.map(write, [("POST", *sent, copy) for copy, sent in enumerate(posts)]))
+
+    def merge(gone, kept):
+        return f"/layers/{gone}/merge", {"into_id": kept}
+
+    def relation(above, below):
+        return "/relations", {"above_id": above, "below_id": below}
+
+    for attempt in range(90):
+        a, b, c, d = (call("POST", "/layers", {"name": f"{name} {attempt}"})["id"] for name in "ABCD")
+        assert [post(relation(a, b)), post(relation(c, d))] == [200, 200]
+
+        # The first two would each make a loop with the merge. The merge passes the third on itself.
+        other, outcomes = [
+            (merge(b, c), [[200, 409], [409, 200]]),
+            (relation(b, c), [[200, 409], [409, 201]]),
+            (relation(c, a), [[200, 409], [200, 201]]),
+        ][attempt % 3]
+        statuses = race(merge(d, a), other)
+        assert statuses in outcomes, (other, statuses)
 
 
 def check():
@@ -30,6 +55,9 @@ def check():
             assert statuses[2 + kept] == 200 and statuses[3 - kept] in (200, 400), statuses
             dates = call("GET", f"/dates/layers/{pair[kept]}")
             assert dates["fragments"]["total"] == 2 + statuses[2:].count(200)
+
+        with serving(copy=1):
+            race_on_two_copies(catalogers)
 
 
 run(check)

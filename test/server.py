@@ -1,4 +1,5 @@
 """Starts the built server and calls it, for the scripts in this folder."""
+import contextlib
 import fcntl
 import json
 import os
@@ -10,9 +11,13 @@ import urllib.request
 TOKEN = "the-admin-token-for-this-script"
 
 
-def open_reply(method, path, body=None):
+def port_of(copy):
+    return int(os.environ["PORT"]) + copy
+
+
+def open_reply(method, path, body=None, copy=0):
     request = urllib.request.Request(
-        os.environ["URL"] + path,
+        f"http://127.0.0.1:{port_of(copy)}{path}",
         data=None if body is None else json.dumps(body, ensure_ascii=False).encode(),
         headers={"authorization": f"Bearer {TOKEN}", "content-type": "application/json"},
         method=method,
@@ -48,11 +53,11 @@ def count_deadlocks():
     return int(subprocess.check_output(["psql", "-Atc", query, os.environ["DATABASE_URL"]]))
 
 
-def wait_for(server):
+def wait_for(server, copy):
     for _ in range(600):
         assert server.poll() is None, "the server stopped"
         try:
-            return call("GET", "/types")
+            return open_reply("GET", "/types", copy=copy).close()
         except urllib.error.URLError:
             time.sleep(0.1)
     raise TimeoutError("the server didn't start")
@@ -66,16 +71,23 @@ def every_page(path, send=call):
         yield from page["items"]
 
 
-def run(check, alone=False):
-    """Scripts run side by side. One that keeps every core busy runs `alone`, or it would upset the times."""
-    with open(__file__) as lock, open("server.log", "w") as log:
-        fcntl.flock(lock, fcntl.LOCK_EX if alone else fcntl.LOCK_SH)
-        server = subprocess.Popen(
-            [os.environ["PROGRAM"]], env={**os.environ, "ADMIN_TOKEN": TOKEN}, stderr=log
-        )
+@contextlib.contextmanager
+def serving(copy):
+    """Runs a copy of the server. They all share the script's database."""
+    settings = {**os.environ, "ADMIN_TOKEN": TOKEN, "PORT": str(port_of(copy))}
+    with open("server.log", "a") as log:
+        server = subprocess.Popen([os.environ["PROGRAM"]], env=settings, stderr=log)
         try:
-            wait_for(server)
-            check()
+            wait_for(server, copy)
+            yield
         finally:
             server.terminate()
             server.wait()
+
+
+def run(check, alone=False):
+    """Scripts run side by side. One that keeps every core busy runs `alone`, or it would upset the times."""
+    with open(__file__) as lock:
+        fcntl.flock(lock, fcntl.LOCK_EX if alone else fcntl.LOCK_SH)
+        with serving(copy=0):
+            check()
