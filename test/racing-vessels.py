@@ -1,14 +1,23 @@
 #!/usr/bin/env python3
-"""Has the built server write to the same vessels at once. No write may fail, or take over 2 seconds."""
+"""Has the built server write to the same vessels at once. No write may fail, deadlock, or take over
+2 seconds. One server has these writes wait in line, so only two show that the database keeps them apart."""
 import itertools
 import random
 import time
 from concurrent.futures import ThreadPoolExecutor
 
-from server import call, count_deadlocks, run, write
+from server import call, count_deadlocks, run, run_sql, serving, write
 
 CATALOGERS = 8
 numbers = itertools.count()
+
+# Without their turns, a PUT and a DELETE deadlock only if the PUT arrives after the DELETE has locked
+# the vessel, and before it locks the pieces. That's about one try in 300, so this widens the gap.
+PAUSE_EACH_DELETE = """
+    create function pause() returns trigger language plpgsql
+      as 'begin perform pg_sleep(0.01); return old; end';
+    create trigger pause before delete on vessel for each row execute function pause()
+    """
 
 
 def vessel(finds, name=None):
@@ -17,12 +26,21 @@ def vessel(finds, name=None):
     return {"name": name or f"Vessel {next(numbers)}", "pieces": pieces}
 
 
-def replace_while_deleting(catalogers, find):
-    for _ in range(200):
+def replace_while_deleting(catalogers, find, deleting_copy, tries=200):
+    for _ in range(tries):
         path = f"/vessels/{call('POST', '/vessels', vessel([find]))['id']}"
-        statuses = list(catalogers.map(write, [("PUT", path, vessel([find])), ("DELETE", path)]))
+        requests = [("PUT", path, vessel([find])), ("DELETE", path, None, deleting_copy)]
+        statuses = list(catalogers.map(write, requests))
         assert statuses in ([200, 204], [404, 204]), statuses
     assert call("GET", "/vessels")["items"] == []
+
+
+def replace_while_another_copy_deletes(catalogers, find):
+    with serving(copy=1):
+        replace_while_deleting(catalogers, find, deleting_copy=1)
+        run_sql(PAUSE_EACH_DELETE)
+        replace_while_deleting(catalogers, find, deleting_copy=1, tries=20)
+        run_sql("drop trigger pause on vessel")
 
 
 def keep_about_three_vessels(seconds, finds):
@@ -64,7 +82,8 @@ def check():
         return call("POST", "/finds", {"layer_id": layer, "type_id": ware, "fragments": 1000})["id"]
 
     with ThreadPoolExecutor(CATALOGERS) as catalogers:
-        replace_while_deleting(catalogers, add_find())
+        replace_while_deleting(catalogers, add_find(), deleting_copy=0)
+        replace_while_another_copy_deletes(catalogers, add_find())
         list(catalogers.map(keep_about_three_vessels, [20] * CATALOGERS, [[add_find()]] * CATALOGERS))
         race_any_writes(catalogers, add_find, other)
 

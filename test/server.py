@@ -47,10 +47,14 @@ def write(request):
     return answer_to(request)[0]
 
 
+def run_sql(statements):
+    """Sends them straight to the script's database, and returns what they print."""
+    return subprocess.check_output(["psql", "-qAtc", statements, os.environ["DATABASE_URL"]], text=True)
+
+
 def count_deadlocks():
     """A deadlock is retried, so it would only show as a slow reply. Ask once the server has stopped."""
-    query = "select deadlocks from pg_stat_database where datname = current_database()"
-    return int(subprocess.check_output(["psql", "-Atc", query, os.environ["DATABASE_URL"]]))
+    return int(run_sql("select deadlocks from pg_stat_database where datname = current_database()"))
 
 
 def wait_for(server, copy):
