@@ -21,6 +21,14 @@ test "only a director manages accounts" {
   })
 }
 
+test "two accounts may have the same name" {
+  with_server(() => {
+    body = `{"name":"Cataloger","role":"cataloger"}`
+    first = dig.created_id(director().post("/accounts", body))
+    expect dig.created_id(director().post("/accounts", body)) != first
+  })
+}
+
 test "a token stops working once it's replaced, or its account is deleted" {
   with_server(() => {
     (dee, dan) = (add_member("dee", "director"), add_member("dan", "director"))

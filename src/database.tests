@@ -12,8 +12,8 @@ import ./main
 with scenarios
 with Keys, keys.KeyChecks = server_keys()
 
-// Why the database refused a statement, or none if it didn't.
-fn refusal(statement: sql.Statement) -> error.Cause? {
+// Why the database rejected a statement, or none if it didn't.
+fn rejection(statement: sql.Statement) -> error.Cause? {
   with db.Pool = db.new_pool(), db.Db = test_db.of_scene() {
     db.transaction(tx => tx.execute(statement)) catch error.Error(e) { return e.cause }
   }
@@ -27,23 +27,27 @@ test "the database refuses a write that would spoil the records, whoever sends i
     _ = dig.add_vessel("Plate", [(1, 4), (3, 2)])
 
     // Finds 1 and 3 are 6 and 2 fragments of type 2, and find 4 is of type 1.
-    expect refusal("insert into piece (vessel_id, find_id, type_id, fragments) values (1, 4, 1, 1)")
+    expect rejection(
+      "insert into piece (vessel_id, find_id, type_id, fragments) values (1, 4, 1, 1)"
+    ) == :foreign_key("piece_vessel_id_type_id_fkey")
+    expect rejection(
+      "insert into piece (vessel_id, find_id, type_id, fragments) values (1, 4, 2, 1)"
+    ) == :foreign_key("piece_find")
+    expect rejection("update vessel set type_id = 1")
       == :foreign_key("piece_vessel_id_type_id_fkey")
-    expect refusal("insert into piece (vessel_id, find_id, type_id, fragments) values (1, 4, 2, 1)")
-      == :foreign_key("piece_find")
-    expect refusal("update vessel set type_id = 1") == :foreign_key("piece_vessel_id_type_id_fkey")
-    expect refusal("update piece set fragments = 3") == :rejected
-    expect refusal("update piece set fragments = 0") == :constraint("piece_fragments_check")
-    expect refusal("update find set fragments = 0 where id = 7")
+    expect rejection("update piece set fragments = 3") == :rejected
+    expect rejection("update piece set fragments = 0") == :constraint("piece_fragments_check")
+    expect rejection("update find set fragments = 0 where id = 7")
       == :constraint("find_fragments_check")
-    expect refusal("update find set layer_id = 9") == :foreign_key("find_layer")
-    expect refusal("update pottery_type set last_year = null") == :constraint("pottery_type_check")
-    expect refusal("update pottery_type set last_year = first_year - 1")
+    expect rejection("update find set layer_id = 9") == :foreign_key("find_layer")
+    expect rejection("update pottery_type set last_year = null")
       == :constraint("pottery_type_check")
-    expect refusal("update phase set last_year = first_year - 1") == :constraint("phase_check")
-    expect refusal("insert into relation (above_id, below_id) values (1, 1)")
+    expect rejection("update pottery_type set last_year = first_year - 1")
+      == :constraint("pottery_type_check")
+    expect rejection("update phase set last_year = first_year - 1") == :constraint("phase_check")
+    expect rejection("insert into relation (above_id, below_id) values (1, 1)")
       == :constraint("relation_check")
-    expect refusal("update piece set fragments = 2") is none
+    expect rejection("update piece set fragments = 2") is none
   })
 }
 

@@ -29,6 +29,8 @@ pub fn created_id(reply: Reply) -> Int {
   reply.int_at("id")
 }
 
+pub fn refusal(reply: Reply) -> (Int, Text) { (reply.status(), reply.text_at("error")) }
+
 pub fn add_member(name: Str, role: Str) -> TestClient {
   body = json.object().put("name", name).put("role", role)
   id = created_id(director().post("/accounts", body.finish()))
@@ -97,6 +99,14 @@ pub fn vessel_body(name: Str, pieces: [(Int, Int)]) -> Text {
 
 pub fn add_vessel(name: Str, pieces: [(Int, Int)]) -> Int {
   created_id(director().post("/vessels", vessel_body(name, pieces)))
+}
+
+// Delft, Creamware, the phase Tenancy, and layers A and B, which are in no phase. A has find 1, of
+// 10 Delft, and find 2, of 5 Creamware.
+pub fn add_first_finds() {
+  (delft, creamware) = (add_type("Delft", 1600, 1802), add_type("Creamware", 1762, 1820))
+  (_, a, _) = (add_phase("Tenancy", 1720, 1760), add_layer("A"), add_layer("B"))
+  _ = (add_find(a, delft, 10), add_find(a, creamware, 5))
 }
 
 // A small dig, whose ids count from 1 in this order.

@@ -1,7 +1,7 @@
 import keys
 import tasks
 import server/scenarios
-import ./dig { add_member, director, find_body, server_keys, with_server }
+import ./dig { add_member, director, find_body, refusal, server_keys, with_server }
 
 with scenarios
 with Keys, keys.KeyChecks = server_keys()
@@ -40,6 +40,16 @@ test "a find needs a layer, a type and at least one fragment" {
       expect director().post("/finds", body).text_at("field") == field
       expect director().patch("/finds/{id}", body).text_at("field") == field
     }
+  })
+}
+
+test "an unknown find is refused before an unknown layer, and that before an unknown type" {
+  with_server(() => {
+    dig.add_first_finds()
+    expect director().patch("/finds/99", `{"layer_id":99}`).status() == 404
+    expect refusal(director().post("/finds", find_body(99, 99, 1)))
+      == (400, "layer_id: isn't a layer")
+    expect refusal(director().post("/finds", find_body(1, 99, 1))) == (400, "type_id: isn't a type")
   })
 }
 

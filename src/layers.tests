@@ -1,6 +1,6 @@
 import keys
 import server/scenarios
-import ./dig { add_member, director, server_keys, with_server }
+import ./dig { add_member, director, refusal, server_keys, with_server }
 
 with scenarios
 with Keys, keys.KeyChecks = server_keys()
@@ -39,6 +39,21 @@ test "a layer's pit and phase have to exist, and stay until it leaves them" {
     expect director().delete("/phases/1").status() == 204
     expect director().delete("/layers/{id}").status() == 204
     expect director().delete("/pits/1").status() == 204
+  })
+}
+
+test "an unknown layer is refused before an unknown pit, but after an unknown or missing phase" {
+  with_server(() => {
+    dig.add_first_finds()
+    expect refusal(director().patch("/layers/1", `{"pit_id":99}`)) == (400, "pit_id: isn't a pit")
+    expect director().patch("/layers/99", `{"pit_id":99}`).status() == 404
+
+    path = "/layers/99/phase"
+    expect refusal(director().put(path, `{"phase_id":99}`)) == (400, "phase_id: isn't a phase")
+    expect refusal(director().put(path, `{}`)) == (400, "phase_id: is needed")
+    for body in [`{"phase_id":1}`, `{"phase_id":null}`] {
+      expect director().put(path, body).status() == 404
+    }
   })
 }
 

@@ -2,7 +2,9 @@ import keys
 import tasks
 import server/scenarios { Reply, TestClient }
 import server/test_db
-import ./dig { add_find, add_layer, add_member, director, merge, relate, server_keys, with_server }
+import ./dig {
+  add_find, add_layer, add_member, director, merge, refusal, relate, server_keys, with_server,
+}
 import ./writes { Write, post, records }
 
 with scenarios
@@ -60,7 +62,6 @@ fn by_sequence(deposit: Str) -> (Int, Int) {
 
 fn total_fragments() -> Int { director().get("/tables/type-by-phase").int_at("total") }
 fn answer(reply: Reply) -> (Int, Text) { (reply.status(), reply.body) }
-fn refusal(reply: Reply) -> (Int, Text) { (reply.status(), reply.text_at("error")) }
 
 // ## The ticket's cases, each of which goes on from the last
 

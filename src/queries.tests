@@ -55,6 +55,25 @@ test "a query that's understood is answered, and so is any health check" {
   })
 }
 
+test "a filter or a limit is refused if it's repeated or doesn't fit, but after an unknown name" {
+  with_server(() => {
+    dig.add_first_finds()
+    for (query, name) in [
+      ("layer_id=1&layer_id=2", "layer_id"),
+      ("layer_id=x", "layer_id"),
+      ("layer_id=x&typ=1", "typ"),
+      ("limit=0", "limit"),
+      ("limit=201", "limit"),
+    ] {
+      expect refuses(director().get("/finds?{query}"), name)
+    }
+
+    expect director().get("/finds?limit=200").int_at("items.size") == 2
+    no_such_layer = director().get("/finds?layer_id=99")
+    expect no_such_layer.status() == 200 and no_such_layer.json_at("items") == "[]"
+  })
+}
+
 // A working request for each of the server's routes, including new ones.
 fn every_request() -> List<Write> {
   var requests = writes.all()

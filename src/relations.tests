@@ -1,7 +1,7 @@
 import keys
 import tasks
 import server/scenarios { Reply, TestClient }
-import ./dig { add_member, director, relate, relation_body, server_keys, with_server }
+import ./dig { add_member, director, refusal, relate, relation_body, server_keys, with_server }
 
 with scenarios
 with Keys, keys.KeyChecks = server_keys()
@@ -9,8 +9,6 @@ with Keys, keys.KeyChecks = server_keys()
 fn post(sender: TestClient, above_id: Int, below_id: Int) -> Reply {
   sender.post("/relations", relation_body(above_id, below_id))
 }
-
-fn refusal(reply: Reply) -> (Int, Text) { (reply.status(), reply.text_at("error")) }
 
 fn for_loop(layers: Str) -> (Int, Text) {
   (409, "That would put a layer beneath itself, by this loop: {layers}.")

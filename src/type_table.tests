@@ -39,6 +39,17 @@ test "the table counts every fragment, in order of time" {
   })
 }
 
+test "phases that overlap are in order of their first years, then their last, and then their ids" {
+  with_server(() => {
+    dig.add_first_finds()
+    _ = (dig.add_phase("Long", 1720, 1800), dig.add_phase("Twin", 1720, 1760))
+    _ = dig.add_phase("Early", 1700, 1900)
+    table = director().get("/tables/type-by-phase")
+    expect List.filled_by(table.int_at("columns.size"), at => table.json_at("columns.{at}.name"))
+      == [`"Early"`, `"Tenancy"`, `"Twin"`, `"Long"`, "null"]
+  })
+}
+
 test "a vessel counts once in each of its phases, and once in the whole dig" {
   with_server(() => {
     dig.add_farmstead()

@@ -1,7 +1,7 @@
 import keys
 import tasks
 import server/scenarios
-import ./dig { add_member, director, server_keys, vessel_body, with_server }
+import ./dig { add_member, director, refusal, server_keys, vessel_body, with_server }
 
 with scenarios
 with Keys, keys.KeyChecks = server_keys()
@@ -41,9 +41,28 @@ test "a vessel is made of different finds of one type" {
     }
 
     _ = dig.add_vessel("Plate", [(1, 1), (3, 1)])
-    refusal = "That find is part of a vessel."
-    expect director().patch("/finds/1", `{"type_id":1}`).text_at("error") == refusal
-    expect director().delete("/finds/1").text_at("error") == refusal
+    reason = "That find is part of a vessel."
+    expect director().patch("/finds/1", `{"type_id":1}`).text_at("error") == reason
+    expect director().delete("/finds/1").text_at("error") == reason
+  })
+}
+
+test "bad pieces are refused first, then an unknown vessel or a taken name, and then the count" {
+  with_server(() => {
+    dig.add_first_finds()
+    _ = dig.add_vessel("Bowl", [(1, 4)])
+    before = director().get("/vessels").body
+    for (method, path) in [("POST", "/vessels"), ("PUT", "/vessels/99")] {
+      expect refusal(director().call(method, path, vessel_body("bowl", [(1, 1), (2, 1), (99, 1)])))
+        == (400, "pieces: name a find that doesn't exist")
+      expect refusal(director().call(method, path, vessel_body("bowl", [(1, 1), (2, 1)])))
+        == (400, "pieces: must all be of one type")
+    }
+
+    too_many = vessel_body("bowl", [(1, 7)])
+    expect refusal(director().post("/vessels", too_many)) == (409, "That name is taken.")
+    expect director().put("/vessels/99", too_many).status() == 404
+    expect director().get("/vessels").body == before
   })
 }
 

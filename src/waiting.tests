@@ -1,7 +1,7 @@
 import keys
 import tasks
 import server/scenarios
-import ./dig { add_member, director, server_keys, with_server }
+import ./dig { add_member, director, refusal, server_keys, with_server }
 import ./writes
 
 with scenarios
@@ -35,5 +35,27 @@ test "a body that's too large is refused after a role that's too low, and change
     }
 
     expect writes.records() == before
+  })
+}
+
+test "a layer's delete or merge gets the same answer whether or not it has to wait in line" {
+  with_server(() => {
+    dig.add_first_finds()
+    (gone, kept, finds) = (dig.add_layer("Gone"), dig.add_layer("Kept"), each(100, 101))
+    for _ in 0..finds { _ = dig.add_find(gone, 1, 1) }
+    expect refusal(director().delete("/layers/{gone}")) == (409, "That layer still has finds.")
+    expect dig.merge(director(), gone, kept).status() == 200
+    expect director().get("/dates/layers/{kept}").json_at("fragments")
+      == dig.figures("{finds} {finds} 1701.0")
+  })
+}
+
+test "a delete or a merge gets 404 for an id that no layer could have" {
+  with_server(() => {
+    dig.add_first_finds()
+    for id in ["abc", "0", "-1", "99999999999999999999"] {
+      expect director().delete("/layers/{id}").status() == 404
+      expect director().post("/layers/{id}/merge", dig.merge_body(2)).status() == 404
+    }
   })
 }
