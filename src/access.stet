@@ -8,10 +8,10 @@ import sql { Row }
 import server/auth
 import server/db { Tx }
 import server/http { SignedIn, Staff }
-import server/row
 import server/row_ids
 import server/tables
 import server/verbs
+import ./contention { VesselTurn }
 import ./queries
 
 // ## Callers
@@ -203,27 +203,15 @@ pub Finds is row_ids.Table {
 pub fn finds(_: Member) -> sql.Rows<Finds> { Finds.rows().read_only() }
 pub fn finds_to_change(_: Cataloger) -> sql.Writable<Finds, sql.Everyone> { Finds.rows() }
 
-// Whether a layer is in a relation, or has over 100 finds. It's asked before a caller is admitted,
-// so it takes none, and the answer is only for choosing who waits in line.
-pub fn is_slow_to_remove(layer_id: Int) -> Bool {
-  row.required(db.one<Bool>("""
-    select exists (select from {Relations.rows()} where {layer_id} in (above_id, below_id))
-      or exists (select from {Finds.rows()} where layer_id = {layer_id} offset 100)
-    """))
+// For choosing who waits in line, which comes after signing in but before a caller is admitted.
+pub fn relations_and_finds(_: Bearer) -> (sql.Rows<Relations>, sql.Rows<Finds>) {
+  (Relations.rows().read_only(), Finds.rows().read_only())
 }
 
-type VesselTurns {}
+pub type VesselTurns {}
 VesselTurns is tables.Shared { name = "vessel_turn" }
 
-// Vessels and their pieces are written by one transaction at a time, so two can't deadlock.
-pub check VesselTurn {}
-
-// This updates a row where it could just lock it, so that a transaction that had to wait starts
-// again at once, and not after it has written up to 1,000 pieces.
-pub fn take_turn(_: Cataloger, edit tx: Tx) -> VesselTurn {
-  tx.execute("update {VesselTurns.rows()} set taken = taken + 1")
-  VesselTurn {}
-}
+pub fn vessel_turns(_: Cataloger) -> sql.Writable<VesselTurns, sql.Everyone> { VesselTurns.rows() }
 
 pub type Vessels {}
 Vessels is tables.Shared { name = "vessel" }

@@ -206,7 +206,7 @@ pub Migrations is db.Schema {
         create index relation_by_below on relation (below_id, id)
         """,
     ),
-    // Its one row is for `take_turn` in access.stet.
+    // Its one row is for `take_vessel_turn` in contention.stet.
     db.step(
       "create_vessel_turn",
       "create table vessel_turn (taken bigint not null); insert into vessel_turn values (0)",

@@ -8,6 +8,7 @@ import server/row
 import server/row_ids { Id }
 import server/verbs { Verbs }
 import ./access { Bearer, Cataloger, Director, Layers, Member }
+import ./contention
 import ./finds
 import ./names { Name }
 import ./paging { Paging }
@@ -90,11 +91,7 @@ fn merge_layer(cataloger: Cataloger, edit tx: Tx, id: Int, target: Target) -> La
     )
   }
 
-  // Without this, two layers that are merged into each other at once would deadlock for a second.
-  for layer_id in [min(id, into_id), max(id, into_id)] {
-    _ = tx.find_for_update<Layer>(access.layers_to_change(cataloger), layer_id)
-  }
-
+  contention.lock_layers(cataloger, edit tx, id, into_id)
   relations.pass_on(cataloger, edit tx, gone: id, kept: into_id)
   finds.move_all(cataloger, edit tx, gone: id, kept: into_id)
   tx.must_change("delete from {removable} where id = {id}")

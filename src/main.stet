@@ -1,6 +1,6 @@
 // An HTTP service that dates an excavation's layers, pits and phases by their pottery. Any number
 // of copies can share the database. database.stet has the tables, access.stet says who may do what,
-// and NOTES.md lists the rules that must always hold.
+// contention.stet keeps writers apart, and NOTES.md lists the rules that must always hold.
 
 import cores
 import keys
@@ -12,6 +12,7 @@ import server/http
 import ./access { Bearer, Role }
 import ./accounts
 import ./conflicts
+import ./contention
 import ./database
 import ./dates
 import ./finds
@@ -23,7 +24,6 @@ import ./pottery_types
 import ./relations
 import ./type_table
 import ./vessels
-import ./waiting
 
 fn add_routes(edit router: http.Router<Bearer>) {
   pottery_types.add_routes(edit router)
@@ -71,7 +71,7 @@ pub fn main() {
         request => access.sign_in(request, admin_token),
         conflicts.respond,
         add_routes,
-        order: waiting.InLine { max_body: http_config.max_body },
+        order: contention.InLine { max_body: http_config.max_body },
       )
     }
   })

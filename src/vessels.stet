@@ -8,7 +8,8 @@ import server/http { Created }
 import server/row
 import server/row_ids { Id }
 import server/verbs { Verbs }
-import ./access { Bearer, Cataloger, Member, VesselTurn, Vessels }
+import ./access { Bearer, Cataloger, Member, Vessels }
+import ./contention { VesselTurn }
 import ./finds { Fragments }
 import ./names { Name }
 import ./paging { Paging }
@@ -63,8 +64,8 @@ fn list_vessels(member: Member, filter: Filter, paging: Paging) -> Page<Vessel> 
 }
 
 fn add_vessel(cataloger: Cataloger, edit tx: Tx, new: Details) -> Created<Vessel> {
-  turn = access.take_turn(cataloger, edit tx)
-  type_id = type_of(cataloger, edit tx, new.pieces)
+  turn = contention.take_vessel_turn(cataloger, edit tx)
+  type_id = lock_finds_of_one_type(cataloger, edit tx, new.pieces)
   id = row.required(tx.execute_one<Int>("""
     insert into {access.vessels_to_change(turn)} (name, type_id)
     values ({new.name}, {type_id}) returning id
@@ -74,8 +75,8 @@ fn add_vessel(cataloger: Cataloger, edit tx: Tx, new: Details) -> Created<Vessel
 }
 
 fn replace_vessel(cataloger: Cataloger, edit tx: Tx, id: Int, new: Details) -> Vessel {
-  turn = access.take_turn(cataloger, edit tx)
-  type_id = type_of(cataloger, edit tx, new.pieces)
+  turn = contention.take_vessel_turn(cataloger, edit tx)
+  type_id = lock_finds_of_one_type(cataloger, edit tx, new.pieces)
   tx.execute("delete from {access.pieces_to_change(turn)} where vessel_id = {id}")
   tx.must_change("""
     update {access.vessels_to_change(turn)} set name = {new.name}, type_id = {type_id}
@@ -85,12 +86,10 @@ fn replace_vessel(cataloger: Cataloger, edit tx: Tx, id: Int, new: Details) -> V
   read_vessel(cataloger.caller, edit tx, id)
 }
 
-// A vessel is of the type that all of its finds are. Deleting or retyping a find locks it and then
-// its pieces, so this locks the finds before any piece is written, or the two could deadlock.
-fn type_of(cataloger: Cataloger, edit tx: Tx, pieces: Pieces) -> Int {
+// Returns that type, which is the vessel's.
+fn lock_finds_of_one_type(cataloger: Cataloger, edit tx: Tx, pieces: Pieces) -> Int {
   ids = pieces.map(piece => piece.find_id)
-  rows = access.finds_to_change(cataloger)
-  types = tx.all<Int>("select type_id from {rows} where id = any({ids}) for key share")
+  types = contention.lock_finds_and_read_types(cataloger, edit tx, ids)
   if types.size != ids.size { fail bad_pieces("name a find that doesn't exist") }
   if types.any(type_id => type_id != types[0]) { fail bad_pieces("must all be of one type") }
   types[0]
@@ -116,6 +115,6 @@ fn read_vessel(member: Member, edit tx: Tx, id: Int) -> Vessel {
 
 // Its fragments stay in their finds, and are free to be rejoined.
 fn delete_vessel(cataloger: Cataloger, edit tx: Tx, id: Int) {
-  turn = access.take_turn(cataloger, edit tx)
+  turn = contention.take_vessel_turn(cataloger, edit tx)
   tx.must_change("delete from {access.vessels_to_change(turn)} where id = {id}")
 }

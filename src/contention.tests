@@ -1,11 +1,24 @@
 import keys
 import tasks
 import server/scenarios
+import server/test_db
 import ./dig { add_member, director, refusal, server_keys, with_server }
 import ./writes
 
 with scenarios
 with Keys, keys.KeyChecks = server_keys()
+
+// test/racing-vessels.py shows that the turn keeps two servers from deadlocking.
+test "every write to a vessel takes the turn, and no other write does" {
+  with_server(() => {
+    writes.set_up()
+    write = each(writes.all())
+    before = test_db.rows("select taken from vessel_turn")
+    expect 200 <= director().call(write.method, write.path(), write.body).status() < 300
+    expect (test_db.rows("select taken from vessel_turn") != before)
+      == write.route.starts_with("/vessels")
+  })
+}
 
 test "no write waits for another whose body is still arriving" {
   with_server(() => {
