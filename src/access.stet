@@ -1,11 +1,9 @@
-// Who is calling, and which tables they may change. A statement takes each table from one of these
-// functions, so a handler can't write without a caller who has the role for it.
+// Who may do what. A statement takes each table from one of these functions, so a handler can't
+// write without a caller who has the role for it.
 
 import error
 import json { Json }
-import keys
 import sql { Row }
-import server/auth
 import server/db { Tx }
 import server/http { SignedIn, Staff }
 import server/row_ids
@@ -13,6 +11,7 @@ import server/tables
 import server/verbs
 import ./contention { VesselTurn }
 import ./queries
+import ./sign_in { Bearer }
 
 // ## Callers
 
@@ -20,9 +19,6 @@ import ./queries
 pub type Role = researcher | cataloger | director
 pub Role is Json
 pub Role is Row
-
-// Who signed in, and by which stored token. The admin's token isn't stored.
-pub type Bearer { account_id: Text, token_hash: [u8; 32]? }
 
 // Each of these lets in the higher roles too.
 pub check Member { by: SignedIn<Bearer> }
@@ -65,30 +61,6 @@ fn check_token(member: SignedIn<Bearer>, edit tx: Tx) {
   if tx.one<Int>("select id from {own} where token_hash = {hash}") is none { fail error.new(401) }
 }
 
-data TokenOwner is Row { id: Int, role: Role }
-
-// The admin's token is a setting, and signs in as a director. Every other is stored, as its hash.
-pub fn sign_in(request: http.SignInRequest, admin_token: keys.Key) -> auth.SignIn<Bearer> {
-  proof = auth.verify_key("ADMIN_TOKEN", request.bearer(), admin_token) catch e {
-    return auth.key_unavailable(e)
-  }
-
-  if proof is not none {
-    return auth.by_proof_lookup_with_id(proof, _ => find_admin(), bearer => bearer.account_id)
-  }
-
-  auth.by_hash_with_id(request.bearer(), hash => find_account(hash), bearer => bearer.account_id)
-}
-
-fn find_admin() -> auth.LookupResult<Bearer> {
-  :found(Bearer { account_id: "admin", token_hash: none }, Int(Role.director))
-}
-
-fn find_account(token_hash: [u8; 32]) -> auth.LookupResult<Bearer> {
-  owner = Accounts.whole().find_by_token<TokenOwner>("token_hash", token_hash) else return :unknown
-  :found(Bearer { account_id: "{owner.id}", token_hash }, Int(owner.role))
-}
-
 // ## Accounts
 
 pub type Accounts {}
@@ -105,6 +77,13 @@ pub Accounts is row_ids.Table {
 
 pub fn accounts(director: Director) -> sql.Writable<Accounts, sql.Everyone> {
   Accounts.whole().for_staff(director.staff)
+}
+
+pub data TokenOwner is Row { id: Int, role: Role }
+
+// For signing in, when there's no caller yet.
+pub fn owner_of_token(token_hash: [u8; 32]) -> TokenOwner? {
+  Accounts.whole().find_by_token<TokenOwner>("token_hash", token_hash)
 }
 
 // ## The dig's records

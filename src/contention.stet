@@ -24,7 +24,8 @@ import server/db { Tx }
 import server/http { Order }
 import server/row
 import server/slots
-import ./access { Bearer, Cataloger }
+import ./access { Cataloger }
+import ./sign_in { Bearer }
 
 // ## Locks
 

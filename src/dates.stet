@@ -6,12 +6,13 @@ import sql { Row }
 import server/db { Page, Tx }
 import server/http
 import server/verbs { Verbs }
-import ./access { Bearer, Member }
+import ./access { Member }
 import ./assemblages { Kind }
 import ./dating { Figures }
 import ./flags { Flag }
 import ./paging { Paging }
 import ./sequence
+import ./sign_in { Bearer }
 import ./strata
 import ./years { Year }
 

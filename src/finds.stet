@@ -8,8 +8,9 @@ import server/http { Created }
 import server/row
 import server/row_ids { Id }
 import server/verbs { Verbs }
-import ./access { Bearer, Cataloger, Finds, Member }
+import ./access { Cataloger, Finds, Member }
 import ./paging { Paging }
+import ./sign_in { Bearer }
 
 pub fn add_routes(edit router: http.Router<Bearer>) {
   router.read("GET /finds", list_finds)

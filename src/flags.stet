@@ -4,10 +4,11 @@ import sql { Row }
 import server/db { Tx }
 import server/http
 import server/verbs { Verbs }
-import ./access { Bearer, Layers, Member }
+import ./access { Layers, Member }
 import ./assemblages { Kind }
 import ./dating { Tally }
 import ./phasing { Disagreement, Problem }
+import ./sign_in { Bearer }
 import ./strata { Strata }
 import ./years { Year, Years }
 

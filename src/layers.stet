@@ -7,12 +7,13 @@ import server/http { Created }
 import server/row
 import server/row_ids { Id }
 import server/verbs { Verbs }
-import ./access { Bearer, Cataloger, Director, Layers, Member }
+import ./access { Cataloger, Director, Layers, Member }
 import ./contention
 import ./finds
 import ./names { Name }
 import ./paging { Paging }
 import ./relations
+import ./sign_in { Bearer }
 
 pub fn add_routes(edit router: http.Router<Bearer>) {
   router.read("GET /layers", list_layers)

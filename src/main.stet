@@ -9,7 +9,7 @@ import system
 import server/config
 import server/db { Db }
 import server/http
-import ./access { Bearer, Role }
+import ./access { Role }
 import ./accounts
 import ./conflicts
 import ./contention
@@ -22,6 +22,7 @@ import ./phases
 import ./pits
 import ./pottery_types
 import ./relations
+import ./sign_in { Bearer }
 import ./type_table
 import ./vessels
 
@@ -68,7 +69,7 @@ pub fn main() {
         host,
         port,
         http_config,
-        request => access.sign_in(request, admin_token),
+        request => sign_in.by_token(request, admin_token),
         conflicts.respond,
         add_routes,
         order: contention.InLine { max_body: http_config.max_body },

@@ -7,9 +7,10 @@ import server/http { Created }
 import server/row
 import server/row_ids { Id }
 import server/verbs { Verbs }
-import ./access { Bearer, Director, Member, Phases }
+import ./access { Director, Member, Phases }
 import ./names { Name }
 import ./paging { Paging }
+import ./sign_in { Bearer }
 import ./years { Year }
 
 pub fn add_routes(edit router: http.Router<Bearer>) {

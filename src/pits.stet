@@ -7,9 +7,10 @@ import server/http { Created }
 import server/row
 import server/row_ids { Id }
 import server/verbs { Verbs }
-import ./access { Bearer, Cataloger, Member, Pits }
+import ./access { Cataloger, Member, Pits }
 import ./names { Name }
 import ./paging { Paging }
+import ./sign_in { Bearer }
 
 pub fn add_routes(edit router: http.Router<Bearer>) {
   router.read("GET /pits", list_pits)

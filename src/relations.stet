@@ -7,9 +7,10 @@ import server/http { Created }
 import server/row
 import server/row_ids { Id }
 import server/verbs { Verbs }
-import ./access { Bearer, Cataloger, Member, Relations }
+import ./access { Cataloger, Member, Relations }
 import ./paging { Paging }
 import ./sequence { Relation }
+import ./sign_in { Bearer }
 
 pub fn add_routes(edit router: http.Router<Bearer>) {
   router.read("GET /relations", list_relations)

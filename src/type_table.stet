@@ -2,8 +2,9 @@
 import server/db { Tx }
 import server/http
 import server/verbs { Verbs }
-import ./access { Bearer, Member }
+import ./access { Member }
 import ./assemblages
+import ./sign_in { Bearer }
 import ./tabulation { Phase, PotteryType, Table, Unit }
 
 pub fn add_routes(edit router: http.Router<Bearer>) {

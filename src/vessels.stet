@@ -8,11 +8,12 @@ import server/http { Created }
 import server/row
 import server/row_ids { Id }
 import server/verbs { Verbs }
-import ./access { Bearer, Cataloger, Member, Vessels }
+import ./access { Cataloger, Member, Vessels }
 import ./contention { VesselTurn }
 import ./finds { Fragments }
 import ./names { Name }
 import ./paging { Paging }
+import ./sign_in { Bearer }
 
 pub fn add_routes(edit router: http.Router<Bearer>) {
   router.read("GET /vessels", list_vessels)
