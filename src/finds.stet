@@ -10,6 +10,7 @@ import server/row_ids { Id }
 import server/verbs { Verbs }
 import ./access { Cataloger, Finds, Member }
 import ./paging { Paging }
+import ./queries { FindFilter }
 import ./sign_in { Bearer }
 
 pub fn add_routes(edit router: http.Router<Bearer>) {
@@ -37,9 +38,7 @@ data Find is Json, Row {
   intrusive: Bool,
 }
 
-data Filter is http.Query { layer_id: Int?, type_id: Int? }
-
-fn list_finds(member: Member, filter: Filter, paging: Paging) -> Page<Find> {
+fn list_finds(member: Member, filter: FindFilter, paging: Paging) -> Page<Find> {
   var finds = access.finds(member)
   if filter.layer_id is some(layer_id) { finds = finds.where("layer_id = {layer_id}") }
   if filter.type_id is some(type_id) { finds = finds.where("type_id = {type_id}") }

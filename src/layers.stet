@@ -12,6 +12,7 @@ import ./contention
 import ./finds
 import ./names { Name }
 import ./paging { Paging }
+import ./queries { LayerFilter }
 import ./relations
 import ./sign_in { Bearer }
 
@@ -30,9 +31,7 @@ data Details is Json, Row { name: Name, pit_id: Int? }
 data Layer is Row { id: Id<Layers>, name: Name, pit_id: Int?, phase_id: Int? }
 Layer is Json { writes_null = true }
 
-data Filter is http.Query { pit_id: Int?, phase_id: Int? }
-
-fn list_layers(member: Member, filter: Filter, paging: Paging) -> Page<Layer> {
+fn list_layers(member: Member, filter: LayerFilter, paging: Paging) -> Page<Layer> {
   var layers = access.layers(member)
   if filter.pit_id is some(pit_id) { layers = layers.where("pit_id = {pit_id}") }
   if filter.phase_id is some(phase_id) { layers = layers.where("phase_id = {phase_id}") }

@@ -1,18 +1,30 @@
-// The library ignores a name in a query that the handler doesn't read, so a misspelled filter would
-// give the whole list. Each caller in access.stet has such names refused here.
+// What each route reads from its query. The library ignores any other name, so a misspelled filter
+// would give the whole list. Each caller in access.stet has such names refused here.
 import error
+import format
 import url
 import server/http
+import ./paging { Paging }
+import ./tabulation { Unit }
 
-// The names that each route's handler reads. A route that isn't listed takes none.
-table names_taken(method: Str, route: Str) -> List<Text> {
-  "GET" or "HEAD" | "/types" or "/phases" or "/pits" => ["after", "limit"]
-  "GET" or "HEAD" | "/accounts" or "/dates/:kind"    => ["after", "limit"]
-  "GET" or "HEAD" | "/layers"                        => ["after", "limit", "pit_id", "phase_id"]
-  "GET" or "HEAD" | "/relations"                     => ["after", "limit", "above_id", "below_id"]
-  "GET" or "HEAD" | "/finds"                         => ["after", "limit", "layer_id", "type_id"]
-  "GET" or "HEAD" | "/vessels"                       => ["after", "limit", "type_id", "find_id"]
-  "GET" or "HEAD" | "/tables/type-by-phase"          => ["count"]
+pub data LayerFilter is http.Query { pit_id: Int?, phase_id: Int? }
+pub data RelationFilter is http.Query { above_id: Int?, below_id: Int? }
+pub data FindFilter is http.Query { layer_id: Int?, type_id: Int? }
+pub data VesselFilter is http.Query { type_id: Int?, find_id: Int? }
+pub data TableOptions is http.Query { count: Unit = :fragments }
+
+const names<Q: http.Query>: List<Str> = format.names_of<Q, http.InQuery>()
+
+// The library doesn't say which records a route's handler takes, so this does. A route that isn't
+// listed takes none.
+table names_taken(method: Str, route: Str) -> List<Str> {
+  "GET" or "HEAD" | "/types" or "/phases" or "/pits" => names<Paging>
+  "GET" or "HEAD" | "/accounts" or "/dates/:kind"    => names<Paging>
+  "GET" or "HEAD" | "/layers"                        => names<Paging> + names<LayerFilter>
+  "GET" or "HEAD" | "/relations"                     => names<Paging> + names<RelationFilter>
+  "GET" or "HEAD" | "/finds"                         => names<Paging> + names<FindFilter>
+  "GET" or "HEAD" | "/vessels"                       => names<Paging> + names<VesselFilter>
+  "GET" or "HEAD" | "/tables/type-by-phase"          => names<TableOptions>
   _               | _                                => []
 }
 

@@ -9,6 +9,7 @@ import server/row_ids { Id }
 import server/verbs { Verbs }
 import ./access { Cataloger, Member, Relations }
 import ./paging { Paging }
+import ./queries { RelationFilter }
 import ./sequence { Relation }
 import ./sign_in { Bearer }
 
@@ -20,9 +21,7 @@ pub fn add_routes(edit router: http.Router<Bearer>) {
 
 data Recorded is Json, Row { id: Id<Relations>, above_id: Int, below_id: Int }
 
-data Filter is http.Query { above_id: Int?, below_id: Int? }
-
-fn list_relations(member: Member, filter: Filter, paging: Paging) -> Page<Recorded> {
+fn list_relations(member: Member, filter: RelationFilter, paging: Paging) -> Page<Recorded> {
   var relations = access.relations(member)
   if filter.above_id is some(above_id) { relations = relations.where("above_id = {above_id}") }
   if filter.below_id is some(below_id) { relations = relations.where("below_id = {below_id}") }

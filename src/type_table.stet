@@ -4,6 +4,7 @@ import server/http
 import server/verbs { Verbs }
 import ./access { Member }
 import ./assemblages
+import ./queries { TableOptions }
 import ./sign_in { Bearer }
 import ./tabulation { Phase, PotteryType, Table, Unit }
 
@@ -11,11 +12,9 @@ pub fn add_routes(edit router: http.Router<Bearer>) {
   router.query("GET /tables/type-by-phase", show_table)
 }
 
-data Options is http.Query { count: Unit = :fragments }
-
 // Phases and types are both in order of time, with the layers that have no phase and the undated
 // types last.
-fn show_table(member: Member, edit tx: Tx, options: Options) -> Table {
+fn show_table(member: Member, edit tx: Tx, options: TableOptions) -> Table {
   phases = tx.all<Phase>("select * from {access.phases(member)} order by first_year, last_year, id")
   types = tx.all<PotteryType>(
     "select * from {access.types(member)} order by first_year nulls last, last_year, id"

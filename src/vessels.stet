@@ -13,6 +13,7 @@ import ./contention { VesselTurn }
 import ./finds { Fragments }
 import ./names { Name }
 import ./paging { Paging }
+import ./queries { VesselFilter }
 import ./sign_in { Bearer }
 
 pub fn add_routes(edit router: http.Router<Bearer>) {
@@ -50,9 +51,7 @@ fn with_pieces(member: Member, vessels: sql.Rows<Vessels>) -> sql.Rows<Vessel> {
     """
 }
 
-data Filter is http.Query { type_id: Int?, find_id: Int? }
-
-fn list_vessels(member: Member, filter: Filter, paging: Paging) -> Page<Vessel> {
+fn list_vessels(member: Member, filter: VesselFilter, paging: Paging) -> Page<Vessel> {
   var vessels = access.vessels(member)
   if filter.type_id is some(type_id) { vessels = vessels.where("type_id = {type_id}") }
   if filter.find_id is some(find_id) {
