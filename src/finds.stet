@@ -11,6 +11,7 @@ import server/verbs { Verbs }
 import ./access { Cataloger, Finds, Member }
 import ./paging { Paging }
 import ./queries { FindFilter }
+import ./references
 import ./sign_in { Bearer }
 
 pub fn add_routes(edit router: http.Router<Bearer>) {
@@ -46,7 +47,7 @@ fn list_finds(member: Member, filter: FindFilter, paging: Paging) -> Page<Find> 
 }
 
 fn add_find(cataloger: Cataloger, edit tx: Tx, new: Details) -> Created<Find> {
-  check_references(cataloger.caller, edit tx, new)
+  check_layer_and_type(cataloger.caller, edit tx, new)
   Created(row.required(tx.execute_one<Find>("""
     insert into {access.finds_to_change(cataloger)} (layer_id, type_id, fragments, intrusive)
     values ({new.layer_id}, {new.type_id}, {new.fragments}, {new.intrusive}) returning *
@@ -56,7 +57,7 @@ fn add_find(cataloger: Cataloger, edit tx: Tx, new: Details) -> Created<Find> {
 fn change_find(cataloger: Cataloger, edit tx: Tx, id: Int, patch: http.Patch<Details>) -> Find {
   finds = access.finds_to_change(cataloger)
   new = patch.applied_to(error.found(tx.one<Details>("select * from {finds} where id = {id}")))
-  check_references(cataloger.caller, edit tx, new)
+  check_layer_and_type(cataloger.caller, edit tx, new)
   row.required(tx.execute_one<Find>("""
     update {finds}
     set layer_id = {new.layer_id}, type_id = {new.type_id},
@@ -72,11 +73,9 @@ pub fn move_all(cataloger: Cataloger, edit tx: Tx, gone: Int, kept: Int) {
   )
 }
 
-fn check_references(member: Member, edit tx: Tx, find: Details) {
-  layer = tx.one<Int>("select id from {access.layers(member)} where id = {find.layer_id}")
-  _ = error.check_field("layer_id", layer, "isn't a layer")
-  pottery_type = tx.one<Int>("select id from {access.types(member)} where id = {find.type_id}")
-  _ = error.check_field("type_id", pottery_type, "isn't a type")
+fn check_layer_and_type(member: Member, edit tx: Tx, find: Details) {
+  references.check_field(edit tx, "layer_id", find.layer_id, access.layers(member))
+  references.check_field(edit tx, "type_id", find.type_id, access.types(member))
 }
 
 fn delete_find(cataloger: Cataloger, edit tx: Tx, id: Int) {

@@ -13,6 +13,7 @@ import ./finds
 import ./names { Name }
 import ./paging { Paging }
 import ./queries { LayerFilter }
+import ./references
 import ./relations
 import ./sign_in { Bearer }
 
@@ -39,7 +40,7 @@ fn list_layers(member: Member, filter: LayerFilter, paging: Paging) -> Page<Laye
 }
 
 fn add_layer(cataloger: Cataloger, edit tx: Tx, new: Details) -> Created<Layer> {
-  check_pit(cataloger.caller, edit tx, new.pit_id)
+  references.check_field(edit tx, "pit_id", new.pit_id, access.pits(cataloger.caller))
   Created(row.required(tx.execute_one<Layer>("""
     insert into {access.layers_to_change(cataloger)} (name, pit_id)
     values ({new.name}, {new.pit_id}) returning *
@@ -49,7 +50,7 @@ fn add_layer(cataloger: Cataloger, edit tx: Tx, new: Details) -> Created<Layer> 
 fn change_layer(cataloger: Cataloger, edit tx: Tx, id: Int, patch: http.Patch<Details>) -> Layer {
   layers = access.layers_to_change(cataloger)
   new = patch.applied_to(error.found(tx.one<Details>("select * from {layers} where id = {id}")))
-  check_pit(cataloger.caller, edit tx, new.pit_id)
+  references.check_field(edit tx, "pit_id", new.pit_id, access.pits(cataloger.caller))
   row.required(
     tx.execute_one<Layer>(
       "update {layers} set name = {new.name}, pit_id = {new.pit_id} where id = {id} returning *"
@@ -57,14 +58,8 @@ fn change_layer(cataloger: Cataloger, edit tx: Tx, id: Int, patch: http.Patch<De
   )
 }
 
-fn check_pit(member: Member, edit tx: Tx, pit_id: Int?) {
-  id = pit_id else return
-  found = tx.one<Int>("select id from {access.pits(member)} where id = {id}")
-  _ = error.check_field("pit_id", found, "isn't a pit")
-}
-
 fn delete_layer(cataloger: Cataloger, edit tx: Tx, id: Int) {
-  _ = error.found(tx.one<Int>("select id from {access.layers(cataloger.caller)} where id = {id}"))
+  references.check_path(edit tx, id, access.layers(cataloger.caller))
   layers = access.layers_to_delete(cataloger)
   if tx.execute_and_count("delete from {layers} where id = {id}") == 0 {
     fail error.forbidden("That layer is in a phase, so only the director may delete it.")
@@ -77,25 +72,34 @@ data Target is Json { into_id: Int? }
 // The layer `id` goes, and the one that's kept gets its finds and its relations.
 fn merge_layer(cataloger: Cataloger, edit tx: Tx, id: Int, target: Target) -> Layer {
   layers = access.layers(cataloger.caller)
-  _ = error.found(tx.find<Layer>(layers, id))
-  into_id = error.check_field("into_id", target.into_id, "is needed")
-  kept = error.check_field("into_id", tx.find<Layer>(layers, into_id), "isn't a layer")
-  if into_id == id {
+  references.check_path(edit tx, id, layers)
+  kept = layer_to_keep(edit tx, layers, id, target)
+  check_may_merge_away(cataloger, edit tx, id)
+
+  contention.lock_layers(cataloger, edit tx, id, kept)
+  relations.pass_on(cataloger, edit tx, gone: id, kept: kept)
+  finds.move_all(cataloger, edit tx, gone: id, kept: kept)
+  tx.must_change("delete from {access.layers_to_delete(cataloger)} where id = {id}")
+  row.required(tx.find<Layer>(layers, kept))
+}
+
+// Fails with 400 unless the target is another layer.
+fn layer_to_keep(edit tx: Tx, layers: sql.Rows<Layers>, gone: Int, target: Target) -> Int {
+  kept = error.check_field("into_id", target.into_id, "is needed")
+  references.check_field(edit tx, "into_id", kept, layers)
+  if kept == gone {
     fail error.with_field(error.bad_request("must be another layer"), "into_id")
   }
 
-  removable = access.layers_to_delete(cataloger)
-  if tx.find<Layer>(removable, id) is none {
+  kept
+}
+
+fn check_may_merge_away(cataloger: Cataloger, edit tx: Tx, id: Int) {
+  if references.find(edit tx, id, access.layers_to_delete(cataloger).read_only()) is none {
     fail error.forbidden(
       "That layer is in a phase, so only the director may merge it into another."
     )
   }
-
-  contention.lock_layers(cataloger, edit tx, id, into_id)
-  relations.pass_on(cataloger, edit tx, gone: id, kept: into_id)
-  finds.move_all(cataloger, edit tx, gone: id, kept: into_id)
-  tx.must_change("delete from {removable} where id = {id}")
-  kept
 }
 
 // A null takes the layer out of its phase. The field has to be sent, so that `{}` doesn't do that.
@@ -103,11 +107,8 @@ data Assignment is Json { phase_id: Int?? }
 
 fn assign_phase(director: Director, edit tx: Tx, id: Int, assignment: Assignment) -> Layer {
   phase_id = error.check_field("phase_id", assignment.phase_id, "is needed")
-  if phase_id is some(wanted) {
-    found = tx.one<Int>("select id from {access.phases_to_change(director)} where id = {wanted}")
-    _ = error.check_field("phase_id", found, "isn't a phase")
-  }
-
+  phases = access.phases_to_change(director).read_only()
+  references.check_field(edit tx, "phase_id", phase_id, phases)
   error.found(
     tx.execute_one<Layer>(
       "update {access.layers_to_group(director)} set phase_id = {phase_id} where id = {id} returning *"

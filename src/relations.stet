@@ -10,6 +10,7 @@ import server/verbs { Verbs }
 import ./access { Cataloger, Member, Relations }
 import ./paging { Paging }
 import ./queries { RelationFilter }
+import ./references
 import ./sequence { Relation }
 import ./sign_in { Bearer }
 
@@ -36,8 +37,8 @@ pub fn read_all(member: Member, edit tx: Tx) -> List<Relation> {
 // first.
 fn add_relation(cataloger: Cataloger, edit tx: Tx, new: Relation) -> Created<Recorded> {
   member = cataloger.caller
-  _ = error.check_field("above_id", layer_name(member, edit tx, new.above_id), "isn't a layer")
-  _ = error.check_field("below_id", layer_name(member, edit tx, new.below_id), "isn't a layer")
+  references.check_field(edit tx, "above_id", new.above_id, access.layers(member))
+  references.check_field(edit tx, "below_id", new.below_id, access.layers(member))
   if sequence.loop_closed_by(read_all(member, edit tx), new) is some(layers) {
     fail loop_refusal(member, edit tx, layers)
   }
@@ -69,16 +70,15 @@ pub fn pass_on(cataloger: Cataloger, edit tx: Tx, gone: Int, kept: Int) {
   tx.execute("update {relations} set below_id = {kept} where below_id = {gone}")
 }
 
-fn layer_name(member: Member, edit tx: Tx, id: Int) -> Text? {
-  tx.one<Text>("select name from {access.layers(member)} where id = {id}")
+fn layer_name(member: Member, edit tx: Tx, id: Int) -> Text {
+  row.required(tx.one<Text>("select name from {access.layers(member)} where id = {id}"))
 }
 
 const most_named = 20
 
 // The names go in a sentence for the caller, which keeps them out of the log.
 fn loop_refusal(member: Member, edit tx: Tx, layers: [Int]) -> error.Error {
-  var names =
-    layers.first_items(most_named).map(id => "\"{row.required(layer_name(member, edit tx, id))}\"")
+  var names = layers.first_items(most_named).map(id => "\"{layer_name(member, edit tx, id)}\"")
   if layers.size > most_named { names.push("others") }
   error.with_sentence(
     error.conflict("That would put a layer beneath itself."),
