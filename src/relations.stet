@@ -20,13 +20,13 @@ pub fn add_routes(edit router: http.Router<Bearer>) {
   router.change("DELETE /relations/:id", delete_relation)
 }
 
-data Recorded is Json, Row { id: Id<Relations>, above_id: Int, below_id: Int }
+data StoredRelation is Json, Row { id: Id<Relations>, above_id: Int, below_id: Int }
 
-fn list_relations(member: Member, filter: RelationFilter, paging: Paging) -> Page<Recorded> {
+fn list_relations(member: Member, filter: RelationFilter, paging: Paging) -> Page<StoredRelation> {
   var relations = access.relations(member)
   if filter.above_id is some(above_id) { relations = relations.where("above_id = {above_id}") }
   if filter.below_id is some(below_id) { relations = relations.where("below_id = {below_id}") }
-  db.page<Recorded>(relations, "id", paging.page())
+  db.page<StoredRelation>(relations, "id", paging.page())
 }
 
 pub fn read_all(member: Member, edit tx: Tx) -> List<Relation> {
@@ -35,7 +35,7 @@ pub fn read_all(member: Member, edit tx: Tx) -> List<Relation> {
 
 // The transaction is serializable, so it runs again if a relation that it didn't see is saved
 // first.
-fn add_relation(cataloger: Cataloger, edit tx: Tx, new: Relation) -> Created<Recorded> {
+fn add_relation(cataloger: Cataloger, edit tx: Tx, new: Relation) -> Created<StoredRelation> {
   member = cataloger.caller
   references.check_field(edit tx, "above_id", new.above_id, access.layers(member))
   references.check_field(edit tx, "below_id", new.below_id, access.layers(member))
@@ -43,7 +43,7 @@ fn add_relation(cataloger: Cataloger, edit tx: Tx, new: Relation) -> Created<Rec
     fail loop_refusal(member, edit tx, layers)
   }
 
-  Created(row.required(tx.execute_one<Recorded>("""
+  Created(row.required(tx.execute_one<StoredRelation>("""
     insert into {access.relations_to_change(cataloger)} (above_id, below_id)
     values ({new.above_id}, {new.below_id}) returning *
     """)))

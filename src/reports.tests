@@ -20,7 +20,7 @@ table Ware   | made: (Int, Int)? {
   colonoware | none
 }
 
-table Phase  | first: Int | last: Int {
+table Period | first: Int | last: Int {
   settlement | 1700       | 1740
   tenancy    | 1741       | 1780
 }
@@ -30,7 +30,7 @@ type Pot = first | second  // which of its ware's two vessels a find is part of
 type LayerIndex = Int where 0 <= it < 4
 type Few = Int where 1 <= it <= 9
 
-data Layer { phase: Phase?, pit: Pit? }
+data Layer { phase: Period?, pit: Pit? }
 data Find { layer: LayerIndex, ware: Ware, fragments: Few, intrusive: Bool, pot: Pot? }
 data Site { layers: [Layer; 4], finds: [Find?; 14], relations: [(LayerIndex, LayerIndex); 5] }
 
@@ -54,7 +54,7 @@ fn enter(site: Site) -> Model {
     entered.types[id] = ware.made
   }
 
-  for phase in Phase.all {
+  for phase in Period.all {
     entered.phases[dig.add_phase(phase.name, phase.first, phase.last)] = (phase.first, phase.last)
   }
 

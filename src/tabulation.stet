@@ -8,8 +8,9 @@ import ./years { Year }
 pub type Unit = fragments | vessels
 pub Unit is Json
 
-pub data Phase is Row { id: Int, name: Text }
-pub data PotteryType is Row { id: Int, name: Text, first_year: Year?, last_year: Year? }
+// What the table shows of a phase at the top of its column, and of a type at the start of its row.
+pub data PhaseHeading is Row { id: Int, name: Text }
+pub data TypeHeading is Row { id: Int, name: Text, first_year: Year?, last_year: Year? }
 
 // The column with no phase is for the layers that haven't been given one.
 pub data Column { phase_id: Int?, name: Text?, figures: format.Flat<Figures> }
@@ -29,7 +30,12 @@ TypeRow is Json { writes_null = true }
 pub data Table is Json { count: Unit, columns: List<Column>, rows: List<TypeRow>, total: Int }
 
 // There's a row for each type, dated or not, and a column for each phase and then one for no phase.
-spec fn is_laid_out(table: Table, unit: Unit, phases: [Phase], types: [PotteryType]) -> Bool {
+spec fn is_laid_out(
+  table: Table,
+  unit: Unit,
+  phases: [PhaseHeading],
+  types: [TypeHeading],
+) -> Bool {
   table.count == unit
     and table.rows.size == types.size
     and table.columns.size == phases.size + 1
@@ -41,7 +47,7 @@ spec fn is_laid_out(table: Table, unit: Unit, phases: [Phase], types: [PotteryTy
     })
 }
 
-spec fn is_row_of(row: TypeRow, listed: PotteryType) -> Bool {
+spec fn is_row_of(row: TypeRow, listed: TypeHeading) -> Bool {
   row.type_id == listed.id
     and row.name == listed.name
     and row.first_year == listed.first_year
@@ -49,7 +55,11 @@ spec fn is_row_of(row: TypeRow, listed: PotteryType) -> Bool {
 }
 
 // `finds` are by the id of their phase.
-pub fn of_fragments(phases: [Phase], types: [PotteryType], finds: Map<Int?, List<Tally>>) -> Table {
+pub fn of_fragments(
+  phases: [PhaseHeading],
+  types: [TypeHeading],
+  finds: Map<Int?, List<Tally>>,
+) -> Table {
   claim is_laid_out(result, :fragments, phases, types)
 
   // A cell has the fragments of its type in its phase, and a row's total has those in the whole
@@ -81,7 +91,11 @@ pub fn of_fragments(phases: [Phase], types: [PotteryType], finds: Map<Int?, List
 }
 
 // A vessel may be in several phases, so the whole dig's are counted afresh and not added up.
-pub fn of_vessels(phases: [Phase], types: [PotteryType], pieces: Map<Int?, List<Piece>>) -> Table {
+pub fn of_vessels(
+  phases: [PhaseHeading],
+  types: [TypeHeading],
+  pieces: Map<Int?, List<Piece>>,
+) -> Table {
   claim is_laid_out(result, :vessels, phases, types)
 
   // A vessel counts once in its cell, however many of the phase's layers it's in, and once in its
@@ -135,7 +149,7 @@ fn tally_each_phase(pieces: Map<Int?, List<Piece>>) -> Map<Int?, List<Tally>> {
   by_phase
 }
 
-fn columns_for(phases: [Phase], figures_of: fn(Int?) -> Figures) -> List<Column> {
+fn columns_for(phases: [PhaseHeading], figures_of: fn(Int?) -> Figures) -> List<Column> {
   List.filled_by(phases.size + 1, at => {
     phase = phases.get(at)
     Column { phase_id: phase?.id, name: phase?.name, figures: format.Flat(figures_of(phase?.id)) }
@@ -145,7 +159,7 @@ fn columns_for(phases: [Phase], figures_of: fn(Int?) -> Figures) -> List<Column>
 fn tabulate(
   unit: Unit,
   columns: [Column],
-  types: [PotteryType],
+  types: [TypeHeading],
   by_phase: Map<Int?, List<Tally>>,
   in_all: [Tally],
 ) -> Table {
@@ -188,7 +202,11 @@ fn count_by_type(tallies: [Tally]) -> Map<Int, Int> {
 }
 
 // No fragment is left out of the rows or is in two of them, as long as each type is listed once.
-pub proof fn the_rows_add_up(phases: [Phase], types: [PotteryType], finds: Map<Int?, List<Tally>>) {
+pub proof fn the_rows_add_up(
+  phases: [PhaseHeading],
+  types: [TypeHeading],
+  finds: Map<Int?, List<Tally>>,
+) {
   require every find in finds.values().flat_map(in_phase => in_phase) {
     types.count(listed => listed.id == find.type_id) == 1
   }
@@ -199,7 +217,7 @@ pub proof fn the_rows_add_up(phases: [Phase], types: [PotteryType], finds: Map<I
   types_add_up(types, finds.values().flat_map(in_phase => in_phase))
 }
 
-proof fn types_add_up(types: [PotteryType], tallies: [Tally]) {
+proof fn types_add_up(types: [TypeHeading], tallies: [Tally]) {
   require every tally in tallies { types.count(listed => listed.id == tally.type_id) == 1 }
   claim types.sum(listed => count_of_type(tallies, listed.id)) == tallies.sum(tally => tally.count)
 

@@ -1,10 +1,13 @@
 import ./years { Years }
 
-const phases: List<Phase> = [Phase { id: 8, name: "Settlement" }, Phase { id: 3, name: "Tenancy" }]
+const phases: List<PhaseHeading> = [
+  PhaseHeading { id: 8, name: "Settlement" },
+  PhaseHeading { id: 3, name: "Tenancy" },
+]
 
-const types: List<PotteryType> = [
-  PotteryType { id: 5, name: "Delft", first_year: 1600, last_year: 1802 },
-  PotteryType { id: 2, name: "Colonoware", first_year: none, last_year: none },
+const types: List<TypeHeading> = [
+  TypeHeading { id: 5, name: "Delft", first_year: 1600, last_year: 1802 },
+  TypeHeading { id: 2, name: "Colonoware", first_year: none, last_year: none },
 ]
 
 test "a vessel counts once in a phase's cell, and an undated one is in every total" {

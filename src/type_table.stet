@@ -6,7 +6,7 @@ import ./access { Member }
 import ./assemblages
 import ./queries { TableOptions }
 import ./sign_in { Bearer }
-import ./tabulation { Phase, PotteryType, Table, Unit }
+import ./tabulation { PhaseHeading, TypeHeading, Table, Unit }
 
 pub fn add_routes(edit router: http.Router<Bearer>) {
   router.query("GET /tables/type-by-phase", show_table)
@@ -15,8 +15,9 @@ pub fn add_routes(edit router: http.Router<Bearer>) {
 // Phases and types are both in order of time, with the layers that have no phase and the undated
 // types last.
 fn show_table(member: Member, edit tx: Tx, options: TableOptions) -> Table {
-  phases = tx.all<Phase>("select * from {access.phases(member)} order by first_year, last_year, id")
-  types = tx.all<PotteryType>(
+  phases =
+    tx.all<PhaseHeading>("select * from {access.phases(member)} order by first_year, last_year, id")
+  types = tx.all<TypeHeading>(
     "select * from {access.types(member)} order by first_year nulls last, last_year, id"
   )
   layers = access.layers(member)

@@ -23,22 +23,22 @@ pub fn add_routes(edit router: http.Router<Bearer>) {
   router.change("DELETE /vessels/:id", delete_vessel)
 }
 
-// The part of a vessel that came from one find.
-data Piece is Json { find_id: Int, fragments: Fragments }
+// The part of a vessel that came from one find, as a request or a reply lists it.
+data ListedPiece is Json { find_id: Int, fragments: Fragments }
 
-type Pieces = List<Piece> where are_pieces(it), "must be 1 to 1,000 different finds"
+type PieceList = List<ListedPiece> where are_pieces(it), "must be 1 to 1,000 different finds"
 
-fn are_pieces(pieces: [Piece]) -> Bool {
+fn are_pieces(pieces: [ListedPiece]) -> Bool {
   1 <= pieces.size <= 1000 and Set.of(pieces.map(piece => piece.find_id)).size == pieces.size
 }
 
-data Details is Json { name: Name, pieces: Pieces }
+data Details is Json { name: Name, pieces: PieceList }
 
 data Vessel is Json, Row {
   id: Id<Vessels>,
   name: Name,
   type_id: Int,
-  pieces: json.AsText<List<Piece>>,
+  pieces: json.AsText<List<ListedPiece>>,
 }
 
 fn with_pieces(member: Member, vessels: sql.Rows<Vessels>) -> sql.Rows<Vessel> {
@@ -87,7 +87,7 @@ fn replace_vessel(cataloger: Cataloger, edit tx: Tx, id: Int, new: Details) -> V
 }
 
 // Returns that type, which is the vessel's.
-fn lock_finds_of_one_type(cataloger: Cataloger, edit tx: Tx, pieces: Pieces) -> Int {
+fn lock_finds_of_one_type(cataloger: Cataloger, edit tx: Tx, pieces: PieceList) -> Int {
   ids = pieces.map(piece => piece.find_id)
   types = contention.lock_finds_and_read_types(cataloger, edit tx, ids)
   if types.size != ids.size { fail bad_pieces("name a find that doesn't exist") }
@@ -99,11 +99,11 @@ fn bad_pieces(reason: error.Sentence) -> error.Error {
   error.with_field(error.bad_request(reason), "pieces")
 }
 
-data PieceRow is Row { vessel_id: Int, type_id: Int, find_id: Int, fragments: Int }
+data StoredPiece is Row { vessel_id: Int, type_id: Int, find_id: Int, fragments: Int }
 
-fn add_pieces(turn: VesselTurn, edit tx: Tx, vessel_id: Int, type_id: Int, pieces: Pieces) {
+fn add_pieces(turn: VesselTurn, edit tx: Tx, vessel_id: Int, type_id: Int, pieces: PieceList) {
   rows = pieces.map(piece => {
-    PieceRow { vessel_id, type_id, find_id: piece.find_id, fragments: piece.fragments }
+    StoredPiece { vessel_id, type_id, find_id: piece.find_id, fragments: piece.fragments }
   })
 
   _ = tx.insert_all(access.pieces_to_change(turn), rows)
