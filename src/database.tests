@@ -7,7 +7,6 @@ import tasks
 import server/scenarios { Call }
 import server/test_db
 import ./dig { director, find_body, server_keys, vessel_body, with_server }
-import ./main
 
 with scenarios
 with Keys, keys.KeyChecks = server_keys()
@@ -54,37 +53,6 @@ test "the database refuses a write that would spoil the records, whoever sends i
 test "case is ignored in names even in the plain C locale" {
   with_server(() => {
     expect test_db.rows(`select name_key('É' collate "C")`) == [["é"]]
-  })
-}
-
-test "look-alike and blank names from before they were refused are kept, and told apart" {
-  inserts: List<Sql> = [
-    "insert into layer (name) values ('12 A'), ('13'), ('12  a'), (chr(8203)), ('12   A')",
-    "insert into pit (name) values (repeat('x', 199)), (repeat('x', 199) || chr(8203))",
-    "insert into account (name, role) values (chr(8203), 'researcher')",
-  ]
-
-  test_db.run(main.main, Migrations.steps[..10], inserts: inserts, () => {
-    layers = director().get("/layers")
-    expect List.filled_by(5, at => layers.text_at("items.{at}.name"))
-      == ["12 A", "13", "12  a (#3)", "\u{200b} (#4)", "12   A (#5)"]
-    expect director().get("/pits").text_at("items.1.name") == "{"x".repeat(175)} (#2)"
-    expect director().get("/accounts").text_at("items.0.name") == "\u{200b} (#1)"
-  })
-}
-
-test "a database from before relations were recorded opens with none" {
-  inserts: List<Sql> = [
-    "insert into layer (name) values ('Yard')",
-    "insert into pottery_type (name, first_year, last_year) values ('Delft', 1600, 1802)",
-    "insert into find (layer_id, type_id, fragments, intrusive) values (1, 1, 40, false)",
-  ]
-
-  older = Migrations.steps[..11] + Migrations.steps[13..14]
-  test_db.run(main.main, older, inserts: inserts, () => {
-    expect director().get("/relations").json_at("items") == "[]"
-    expect director().get("/dates/layers/1").json_at("by_sequence")
-      == `{"earliest_date":1600,"layer_id":1}`
   })
 }
 

@@ -1,11 +1,12 @@
-// Starts the server on databases that older builds left, with names that are now refused.
+// Starts the server on databases that older builds left, most with names that are now refused.
 import keys
 import sql
 import unicode
-import server/db { Schema }
+import server/db
+import server/idempotency_sql
 import server/scenarios { start }
 import server/test_db
-import ./database { Migrations }
+import ./database
 import ./dig { director, look_of, server_keys }
 import ./main
 import ./names { Name }
@@ -13,9 +14,32 @@ import ./names { Name }
 with scenarios
 with Keys, keys.KeyChecks = server_keys()
 
-// The steps of the last builds that accepted "12  A" beside "12 A", and "STRASSE" beside "Straße".
-fn before_name_keys() -> List<db.Step> { Migrations.steps[..10] }
-fn before_full_case() -> List<db.Step> { Migrations.steps[..11] + Migrations.steps[13..15] }
+// ## The steps that older builds had
+
+// The last build that accepted "12  A" beside "12 A".
+fn before_name_keys() -> List<db.Step> {
+  [
+    database.app_id,
+    idempotency_sql.create_table,
+    database.create_pottery_type,
+    database.create_account,
+    database.create_phase,
+    database.create_pit,
+    database.create_layer,
+    database.create_find,
+    database.create_vessel,
+    database.find_covers_its_pieces,
+  ]
+}
+
+fn before_relations() -> List<db.Step> {
+  before_name_keys() + [database.create_name_key, database.index_names_by_key]
+}
+
+// This one still accepted "STRASSE" beside "Straße".
+fn before_full_case() -> List<db.Step> { before_relations() + [database.create_relation] }
+
+// ## Upgrades from them
 
 // Starts the server, and waits for its migrations.
 fn restart() {
@@ -26,6 +50,34 @@ fn restart() {
 fn names_of(kind: Str) -> List<Text> {
   page = director().get("/{kind}")
   List.filled_by(page.int_at("items.size"), at => page.text_at("items.{at}.name"))
+}
+
+test "look-alike and blank names from before they were refused are kept, and told apart" {
+  inserts: List<Sql> = [
+    "insert into layer (name) values ('12 A'), ('13'), ('12  a'), (chr(8203)), ('12   A')",
+    "insert into pit (name) values (repeat('x', 199)), (repeat('x', 199) || chr(8203))",
+    "insert into account (name, role) values (chr(8203), 'researcher')",
+  ]
+
+  test_db.run(main.main, before_name_keys(), inserts: inserts, () => {
+    expect names_of("layers") == ["12 A", "13", "12  a (#3)", "\u{200b} (#4)", "12   A (#5)"]
+    expect director().get("/pits").text_at("items.1.name") == "{"x".repeat(175)} (#2)"
+    expect director().get("/accounts").text_at("items.0.name") == "\u{200b} (#1)"
+  })
+}
+
+test "a database from before relations were recorded opens with none" {
+  inserts: List<Sql> = [
+    "insert into layer (name) values ('Yard')",
+    "insert into pottery_type (name, first_year, last_year) values ('Delft', 1600, 1802)",
+    "insert into find (layer_id, type_id, fragments, intrusive) values (1, 1, 40, false)",
+  ]
+
+  test_db.run(main.main, before_relations(), inserts: inserts, () => {
+    expect director().get("/relations").json_at("items") == "[]"
+    expect director().get("/dates/layers/1").json_at("by_sequence")
+      == `{"earliest_date":1600,"layer_id":1}`
+  })
 }
 
 test "the server starts even if the name that an upgrade would give is taken" {
