@@ -3,10 +3,9 @@
 import error
 import keys
 import sql
-import tasks
-import server/scenarios { Call }
+import server/scenarios
 import server/test_db
-import ./dig { director, find_body, server_keys, vessel_body, with_server }
+import ./dig { director, find_body, race, server_keys, vessel_body, with_server }
 
 with scenarios
 with Keys, keys.KeyChecks = server_keys()
@@ -56,19 +55,13 @@ test "case is ignored in names even in the plain C locale" {
   })
 }
 
-// Sends two requests at once, and returns their statuses.
-fn race(one: Call, other: Call) -> List<Int> {
-  calls = [one, other]
-  simulate(only: [], () => tasks.map_index(2, i => calls[i].send().status()))
-}
-
 test "a find isn't lost if its layer or its type is being deleted" {
   with_server(() => {
     _ = (dig.add_layer("12A"), dig.add_type("Creamware", 1762, 1820))
-    statuses = race(
+    statuses = race([
       director().new_request("POST", "/finds", find_body(1, 1, 12)),
       director().new_request("DELETE", each("/layers/1", "/types/1"), ""),
-    )
+    ])
 
     total = director().get("/tables/type-by-phase").int_at("total")
     expect (statuses, total) == ([201, 409], 12) or (statuses, total) == ([400, 204], 0)
@@ -78,10 +71,10 @@ test "a find isn't lost if its layer or its type is being deleted" {
 test "a relation isn't left without a layer that's being deleted" {
   with_server(() => {
     _ = (dig.add_layer("12A"), dig.add_layer("12B"))
-    statuses = race(
+    statuses = race([
       director().new_request("POST", "/relations", dig.relation_body(1, 2)),
       director().new_request("DELETE", each("/layers/1", "/layers/2"), ""),
-    )
+    ])
 
     stored = director().get("/relations").int_at("items.size")
     expect (statuses, stored) == ([201, 409], 1) or (statuses, stored) == ([400, 204], 0)
@@ -91,10 +84,10 @@ test "a relation isn't left without a layer that's being deleted" {
 test "a vessel stays of one type if one of its finds is being given another" {
   with_server(() => {
     dig.add_farmstead()
-    statuses = race(
+    statuses = race([
       director().new_request("POST", "/vessels", vessel_body("Plate", [(1, 4), (3, 2)])),
       director().new_request("PATCH", "/finds/3", `{"type_id":1}`),
-    )
+    ])
 
     vessels = director().get("/vessels").int_at("items.size")
     type_id = director().get("/finds").int_at("items.2.type_id")
@@ -106,10 +99,10 @@ test "a vessel stays of one type if one of its finds is being given another" {
 test "a layer that's moved to a pit while it's being grouped keeps both changes" {
   with_server(() => {
     _ = (dig.add_layer("12A"), dig.add_pit("Well"), dig.add_phase("Tenancy", 1740, 1780))
-    statuses = race(
+    statuses = race([
       dig.add_member("cal", "cataloger").new_request("PATCH", "/layers/1", `{"pit_id":1}`),
       director().new_request("PUT", "/layers/1/phase", `{"phase_id":1}`),
-    )
+    ])
 
     expect statuses == [200, 200]
     expect director().get("/layers").json_at("items")
@@ -120,10 +113,10 @@ test "a layer that's moved to a pit while it's being grouped keeps both changes"
 test "a layer that the director is putting in a phase is either grouped or deleted, never both" {
   with_server(() => {
     _ = (dig.add_layer("12A"), dig.add_phase("Tenancy", 1740, 1780))
-    statuses = race(
+    statuses = race([
       dig.add_member("cal", "cataloger").new_request("DELETE", "/layers/1", ""),
       director().new_request("PUT", "/layers/1/phase", `{"phase_id":1}`),
-    )
+    ])
 
     grouped = director().get("/layers?phase_id=1").int_at("items.size")
     expect (statuses, grouped) == ([403, 200], 1) or (statuses, grouped) == ([204, 404], 0)

@@ -2,9 +2,10 @@
 // and clock.
 import json
 import keys { FakeKeys }
+import tasks
 import unicode
 import server/db { Schema }
-import server/scenarios { Reply, TestClient, as_user }
+import server/scenarios { Call, Reply, TestClient, as_user }
 import server/test_db
 import ./database
 import ./main
@@ -30,6 +31,23 @@ pub fn created_id(reply: Reply) -> Int {
 }
 
 pub fn refusal(reply: Reply) -> (Int, Text) { (reply.status(), reply.text_at("error")) }
+
+// Each record of a list, as the JSON of some of its fields with spaces between them.
+pub fn listed(path: Str, fields: [Str]) -> List<Text> {
+  reply = director().get(path)
+  List.filled_by(reply.int_at("items.size"), at => {
+    fields.map(field => reply.json_at("items.{at}.{field}")).join(" ")
+  })
+}
+
+pub fn names_of(kind: Str) -> List<Text> {
+  listed("/{kind}", ["name"]).map(name => json.decode<Text>(name))
+}
+
+// Sends these at once, in many orders, and returns their statuses.
+pub fn race(calls: [Call]) -> List<Int> {
+  simulate(only: [], () => tasks.map_index(calls.size, at => calls[at].send().status()))
+}
 
 pub fn add_member(name: Str, role: Str) -> TestClient {
   body = json.object().put("name", name).put("role", role)

@@ -1,11 +1,11 @@
 import keys
-import tasks
-import server/scenarios { Reply, TestClient }
+import server/scenarios { Call, Reply, TestClient }
 import server/test_db
 import ./dig {
-  add_find, add_layer, add_member, director, merge, refusal, relate, server_keys, with_server,
+  add_find, add_layer, add_member, director, listed, merge, race, refusal, relate, server_keys,
+  with_server,
 }
-import ./writes { Write, post, records }
+import ./writes { records }
 
 with scenarios
 with Keys, keys.KeyChecks = server_keys()
@@ -37,14 +37,6 @@ fn add_trenches() {
   _ = dig.add_vessel("Bowl", [(2, 3), (4, 2)])
 }
 
-// Each record of a list, as some of its fields with spaces between them.
-fn listed(list: Str, fields: [Str]) -> List<Text> {
-  reply = director().get(list)
-  List.filled_by(reply.int_at("items.size"), at => {
-    fields.map(field => reply.json_at("items.{at}.{field}")).join(" ")
-  })
-}
-
 fn relation_rows() -> List<Text> { listed("/relations", ["id", "above_id", "below_id"]) }
 
 fn flag_rows() -> List<Text> {
@@ -63,7 +55,8 @@ fn by_sequence(deposit: Str) -> (Int, Int) {
 fn total_fragments() -> Int { director().get("/tables/type-by-phase").int_at("total") }
 fn answer(reply: Reply) -> (Int, Text) { (reply.status(), reply.body) }
 
-// ## The ticket's cases, each of which goes on from the last
+// ## What a merge does
+// The first test has these steps, each of which goes on from the last.
 
 fn merge_the_trenches(cal: TestClient) {
   expect by_sequence("layers/{yard}") == (1600, yard) and flag_rows().is_empty()
@@ -197,21 +190,18 @@ test "two layers can't be merged while another lies between them, even if they'r
 
 // ## Whole or not at all
 
-fn merging(id: Int, into_id: Int) -> Write { post("/layers/{id}/merge", dig.merge_body(into_id)) }
-
-// A cataloger sends the first write while the director sends the second. Returns their statuses.
-fn race(first: Write, second: Write) -> List<Int> {
-  sent = [(add_member("cal", "cataloger"), first), (director(), second)]
-  simulate(only: [], () => tasks.map_index(2, at => {
-    (sender, write) = sent[at]
-    sender.call(write.method, write.path(), write.body).status()
-  }))
+fn merging(sender: TestClient, id: Int, into_id: Int) -> Call {
+  sender.new_request("POST", "/layers/{id}/merge", dig.merge_body(into_id))
 }
+
+fn posting(list: Str, body: Str) -> Call { director().new_request("POST", list, body) }
+fn new_cataloger() -> TestClient { add_member("cal", "cataloger") }
 
 test "a find that's added to a layer as it's merged is either moved or refused" {
   with_server(() => {
     add_trenches()
-    statuses = race(merging(west, east), post("/finds", dig.find_body(west, delft, 7)))
+    statuses =
+      race([merging(new_cataloger(), west, east), posting("/finds", dig.find_body(west, delft, 7))])
     expect (statuses, finds_in(east).size, total_fragments()) is ([200, 201], 5, 119)
       | ([200, 400], 4, 112)
   })
@@ -220,7 +210,7 @@ test "a find that's added to a layer as it's merged is either moved or refused" 
 test "of two layers that are merged into each other at once, one is left with all the finds" {
   with_server(() => {
     add_trenches()
-    statuses = race(merging(west, east), merging(east, west))
+    statuses = race([merging(new_cataloger(), west, east), merging(director(), east, west)])
     expect (statuses, finds_in(east).size, finds_in(west).size) is ([200, 400], 4, 0)
       | ([400, 200], 0, 4)
   })
@@ -229,7 +219,10 @@ test "of two layers that are merged into each other at once, one is left with al
 test "a relation that's added as a merge passes on the same one is recorded once" {
   with_server(() => {
     add_trenches()
-    statuses = race(merging(west, east), post("/relations", dig.relation_body(path, east)))
+    statuses = race([
+      merging(new_cataloger(), west, east),
+      posting("/relations", dig.relation_body(path, east)),
+    ])
     ids = listed("/relations?above_id={path}&below_id={east}", ["id"])
     expect ids.size == 1 and statuses == [200, if ids[0] == "4" { 409 } else { 201 }]
   })
@@ -240,8 +233,8 @@ test "a merge can't make a loop with a relation or another merge at the same mom
     for name in ["A", "B", "C", "D"] { _ = add_layer(name) }
     _ = (relate(1, 2), relate(3, 4))
     (second, success) =
-      each((merging(2, 3), 200), (post("/relations", dig.relation_body(2, 3)), 201))
-    statuses = race(merging(4, 1), second)
+      each((merging(director(), 2, 3), 200), (posting("/relations", dig.relation_body(2, 3)), 201))
+    statuses = race([merging(new_cataloger(), 4, 1), second])
     expect statuses == [200, 409] or statuses == [409, success]
   })
 }
@@ -249,8 +242,8 @@ test "a merge can't make a loop with a relation or another merge at the same mom
 test "a cataloger's merge doesn't remove a layer that's put in a phase at the same moment" {
   with_server(() => {
     add_trenches()
-    grouping = Write { method: "PUT", route: "/layers/{west}/phase", body: `{"phase_id":1}` }
-    statuses = race(merging(west, east), grouping)
+    grouping = director().new_request("PUT", "/layers/{west}/phase", `{"phase_id":1}`)
+    statuses = race([merging(new_cataloger(), west, east), grouping])
     expect (statuses, finds_in(west).size) is ([200, 404], 0) | ([403, 200], 2)
   })
 }

@@ -125,8 +125,7 @@ test "a taken name is refused last, and two names are traded by way of a spare o
       expect Kind.layers.rename(id, name).status() == 200
     }
 
-    layers = director().get("/layers")
-    expect List.filled_by(3, at => layers.text_at("items.{at}.name")) == ["b", "A", "C"]
+    expect dig.names_of("layers") == ["b", "A", "C"]
   })
 }
 

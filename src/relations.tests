@@ -1,7 +1,8 @@
 import keys
-import tasks
-import server/scenarios { Reply, TestClient }
-import ./dig { add_member, director, refusal, relate, relation_body, server_keys, with_server }
+import server/scenarios { Call, Reply, TestClient }
+import ./dig {
+  add_member, director, race, refusal, relate, relation_body, server_keys, with_server,
+}
 
 with scenarios
 with Keys, keys.KeyChecks = server_keys()
@@ -89,18 +90,18 @@ test "a layer stays until it's in no relation, and a cataloger's 403 comes first
   })
 }
 
-// Has a different cataloger send each pair, all at once, and returns the statuses.
-fn race(pairs: [(Int, Int)]) -> List<Int> {
-  team = List.filled_by(pairs.size, at => add_member("cal {at}", "cataloger"))
-  simulate(only: [], () => {
-    tasks.map_index(pairs.size, at => post(team[at], pairs[at].0, pairs[at].1).status())
+// A request to record each pair, each from a different cataloger.
+fn from_catalogers(pairs: [(Int, Int)]) -> List<Call> {
+  List.filled_by(pairs.size, at => {
+    body = relation_body(pairs[at].0, pairs[at].1)
+    add_member("cal {at}", "cataloger").new_request("POST", "/relations", body)
   })
 }
 
 test "of three relations that would make a loop at the same moment, one is refused" {
   with_server(() => {
     (x, y, z) = (dig.add_layer("X"), dig.add_layer("Y"), dig.add_layer("Z"))
-    expect race([(x, y), (y, z), (z, x)]).sorted() == [201, 201, 409]
+    expect race(from_catalogers([(x, y), (y, z), (z, x)])).sorted() == [201, 201, 409]
     expect director().get("/relations").int_at("items.size") == 2
   })
 }
@@ -109,7 +110,7 @@ test "two relations at once can't make a loop, even if they share no layer, or b
   with_server(() => {
     for name in ["A", "B", "C", "D"] { _ = dig.add_layer(name) }
     _ = (relate(1, 2), relate(3, 4))
-    expect race([(2, 3), each((4, 1), (2, 3))]).sorted() == [201, 409]
+    expect race(from_catalogers([(2, 3), each((4, 1), (2, 3))])).sorted() == [201, 409]
     expect director().get("/relations").int_at("items.size") == 3
   })
 }

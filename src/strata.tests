@@ -79,11 +79,8 @@ test "in a tie, a date is from the deposit's own layer, and otherwise from the l
 
 // Each flag, as "layer problem type_ids below_id".
 fn all_flags() -> List<Text> {
-  reply = director().get("/flags")
-  List.filled_by(reply.int_at("items.size"), at => {
-    fields = ["layer_name", "problem", "type_ids", "below_id"]
-    fields.map(field => reply.json_at("items.{at}.{field}").replace(`"`, "")).join(" ")
-  })
+  dig.listed("/flags", ["layer_name", "problem", "type_ids", "below_id"])
+    .map(flag => flag.replace(`"`, ""))
 }
 
 test "a layer is flagged for the finds and the phase of one beneath it" {

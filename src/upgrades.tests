@@ -7,7 +7,7 @@ import server/idempotency_sql
 import server/scenarios { start }
 import server/test_db
 import ./database
-import ./dig { director, look_of, server_keys }
+import ./dig { director, look_of, names_of, server_keys }
 import ./main
 import ./names { Name }
 
@@ -45,11 +45,6 @@ fn before_full_case() -> List<db.Step> { before_relations() + [database.create_r
 fn restart() {
   start([])
   expect scenarios.becomes_true(10s, () => director().get("/layers").end is :status(200))
-}
-
-fn names_of(kind: Str) -> List<Text> {
-  page = director().get("/{kind}")
-  List.filled_by(page.int_at("items.size"), at => page.text_at("items.{at}.name"))
 }
 
 test "look-alike and blank names from before they were refused are kept, and told apart" {
