@@ -168,7 +168,12 @@ pub fn add_burrowed_site() {
 // The JSON of some figures, given as "total dated mean_date". Those without the intrusions are the
 // same, unless they're given too.
 pub fn figures(all: Str, without_intrusive: Str? = none) -> Text {
-  "\{{fields_of(all)},\"without_intrusive\":\{{fields_of(without_intrusive else all)}}}"
+  "\{{figure_fields(all, without_intrusive)}}"
+}
+
+// The same with no braces around them, for an object that has other fields too.
+pub fn figure_fields(all: Str, without_intrusive: Str? = none) -> Text {
+  "{fields_of(all)},\"without_intrusive\":\{{fields_of(without_intrusive else all)}}"
 }
 
 fn fields_of(summary: Str) -> Text {

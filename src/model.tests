@@ -242,12 +242,16 @@ pub fn Model.is_sound(self) -> Bool {
 
 // Asks the server for what the reports don't show: each find by itself, and each vessel's pieces.
 pub fn Model.expect_counts(self) {
-  finds = @finds.map(
-    (
-      id,
-      find,
-    ) => "\{\"id\":{id},{dig.find_body(find.layer_id, find.type_id, find.fragments, find.intrusive)[1..]}"
-  )
+  finds = @finds.map((id, find) => {
+    json.object()
+      .put("id", id)
+      .put("layer_id", find.layer_id)
+      .put("type_id", find.type_id)
+      .put("fragments", find.fragments)
+      .put("intrusive", find.intrusive)
+      .finish()
+  })
+
   expect director().get("/finds").json_at("items") == "[{finds.join(",")}]"
 
   vessels = director().get("/vessels")
@@ -262,7 +266,10 @@ pub fn Model.expect_counts(self) {
 
 // The reports don't show a relation's id, or one that others imply.
 pub fn Model.expect_relations(self) {
-  listed = @relations.map((id, pair) => "\{\"id\":{id},{dig.relation_body(pair.0, pair.1)[1..]}")
+  listed = @relations.map((id, pair) => {
+    json.object().put("id", id).put("above_id", pair.0).put("below_id", pair.1).finish()
+  })
+
   expect director().get("/relations").json_at("items") == "[{listed.join(",")}]"
 }
 

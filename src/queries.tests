@@ -1,7 +1,7 @@
 import keys
 import server/scenarios { Reply, TestClient, anonymous }
 import ./dig { director, server_keys, with_server }
-import ./writes { Write }
+import ./writes { Request }
 
 with scenarios
 with Keys, keys.KeyChecks = server_keys()
@@ -75,17 +75,17 @@ test "a filter or a limit is refused if it's repeated or doesn't fit, but after 
 }
 
 // A working request for each of the server's routes, including new ones.
-fn every_request() -> List<Write> {
+fn every_request() -> List<Request> {
   var requests = writes.all()
   for (method, route) in scenarios.served_routes() {
     if method != "GET" or route == "/healthz" { continue }
-    requests.push(Write { method, route: route.replace(":kind", "layers"), id: 1 })
+    requests.push(Request { method, route: route.replace(":kind", "layers"), id: 1 })
   }
 
   requests
 }
 
-fn send(sender: TestClient, request: Write, query: Str) -> Reply {
+fn send(sender: TestClient, request: Request, query: Str) -> Reply {
   sender.call(request.method, "{request.path()}?{query}", request.body)
 }
 

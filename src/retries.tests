@@ -4,12 +4,12 @@ import tasks
 import server/scenarios { Reply, kill, start }
 import server/test_db
 import ./dig { director, find_body, server_keys, vessel_body, with_server, with_token }
-import ./writes { Write, post, records }
+import ./writes { Request, post, records }
 
 with scenarios
 with Keys, keys.KeyChecks = server_keys()
 
-fn send(write: Write) -> Reply {
+fn send(write: Request) -> Reply {
   keyed = director().with_header("idempotency-key", "{write.method} {write.route}")
   keyed.call(write.method, write.path(), write.body)
 }

@@ -1,7 +1,7 @@
 import json
 import keys
 import server/scenarios { Reply }
-import ./dig { director, figures, server_keys, with_server }
+import ./dig { director, figure_fields, server_keys, with_server }
 
 with scenarios
 with Keys, keys.KeyChecks = server_keys()
@@ -15,8 +15,8 @@ fn lines_of(table: Reply) -> List<Text> {
 }
 
 // A column's JSON, which has its phase and then the fields of its figures.
-fn column(phase_id: Int?, name: Text?, figures_json: Str) -> Text {
-  "\{\"phase_id\":{json.encode(phase_id)},\"name\":{json.encode(name)},{figures_json[1..]}"
+fn column(phase_id: Int?, name: Text?, figures: Str) -> Text {
+  "\{\"phase_id\":{json.encode(phase_id)},\"name\":{json.encode(name)},{figures}}"
 }
 
 test "the table counts every fragment, in order of time" {
@@ -34,8 +34,8 @@ test "the table counts every fragment, in order of time" {
       "Colonoware [20,0,0] 20",
     ]
 
-    expect table.json_at("columns.0") == column(2, "Settlement", figures("23 3 1701.0"))
-    expect table.json_at("columns.2") == column(none, none, figures("5 5 1860.0"))
+    expect table.json_at("columns.0") == column(2, "Settlement", figure_fields("23 3 1701.0"))
+    expect table.json_at("columns.2") == column(none, none, figure_fields("5 5 1860.0"))
   })
 }
 
@@ -79,8 +79,9 @@ test "each column has its figures with and without intrusions, and the rows keep
     for layer_id in [1, 3] { dig.assign_phase(layer_id, 1) }
     table = director().get("/tables/type-by-phase")
     expect table.json_at("columns.0")
-      == column(1, "Tenancy", figures("53 46 1754.3", "37 32 1701.0"))
-    expect table.json_at("columns.1") == column(none, none, figures("9 9 1830.7", "6 6 1791.0"))
+      == column(1, "Tenancy", figure_fields("53 46 1754.3", "37 32 1701.0"))
+    expect table.json_at("columns.1")
+      == column(none, none, figure_fields("9 9 1830.7", "6 6 1791.0"))
     expect lines_of(table).has("Whiteware [10,3] 13")
   })
 }
@@ -91,9 +92,10 @@ test "without intrusions, a column doesn't count a vessel for its pieces elsewhe
     for layer_id in [1, 3] { dig.assign_phase(layer_id, 1) }
     path = "/tables/type-by-phase?count=vessels"
     expect director().get(path).json_at("columns.0")
-      == column(1, "Tenancy", figures("2 2 1746.0", "1 1 1701.0"))
+      == column(1, "Tenancy", figure_fields("2 2 1746.0", "1 1 1701.0"))
 
     dig.assign_phase(4, 1)
-    expect director().get(path).json_at("columns.0") == column(1, "Tenancy", figures("2 2 1746.0"))
+    expect director().get(path).json_at("columns.0")
+      == column(1, "Tenancy", figure_fields("2 2 1746.0"))
   })
 }

@@ -6,18 +6,25 @@ import ./dig { director, find_body, server_keys, vessel_body, with_server }
 with scenarios
 with Keys, keys.KeyChecks = server_keys()
 
-// A request that works on the dig of `set_up`. Most edits leave the same row if they're done twice,
-// so each also has a `correction` that's sent in between, which a second run would overwrite.
-pub data Write { method: Text, route: Text, id: Int = 0, body: Text = "", correction: Text? = none }
-
-pub fn post(route: Str, body: Str) -> Write { Write { method: "POST", route, body } }
-fn delete(route: Str, id: Int) -> Write { Write { method: "DELETE", route, id } }
-
-fn revise(method: Str, route: Str, body: Str, correction: Str) -> Write {
-  Write { method, route, id: 1, body, correction }
+// A read or a write that works on the dig of `set_up`. Most edits leave the same row if they're
+// done twice, so each also has a `correction` that's sent in between, which a second run would
+// overwrite.
+pub data Request {
+  method: Text,
+  route: Text,
+  id: Int = 0,
+  body: Text = "",
+  correction: Text? = none,
 }
 
-pub fn of_records() -> List<Write> {
+pub fn post(route: Str, body: Str) -> Request { Request { method: "POST", route, body } }
+fn delete(route: Str, id: Int) -> Request { Request { method: "DELETE", route, id } }
+
+fn revise(method: Str, route: Str, body: Str, correction: Str) -> Request {
+  Request { method, route, id: 1, body, correction }
+}
+
+pub fn of_records() -> List<Request> {
   [
     post("/types", `{"name":"Pearlware"}`),
     post("/phases", `{"name":"Ruin","first_year":1820,"last_year":1860}`),
@@ -27,7 +34,7 @@ pub fn of_records() -> List<Write> {
     post("/finds", find_body(1, 1, 12)),
     post("/vessels", vessel_body("Bowl", [(4, 2), (5, 1)])),
     post("/accounts", `{"name":"cal","role":"cataloger"}`),
-    Write { method: "POST", route: "/layers/:id/merge", id: 2, body: dig.merge_body(4) },
+    Request { method: "POST", route: "/layers/:id/merge", id: 2, body: dig.merge_body(4) },
     revise("PATCH", "/types/:id", `{"last_year":1800}`, `{"last_year":1810}`),
     revise("PATCH", "/phases/:id", `{"last_year":1790}`, `{"last_year":1800}`),
     revise("PATCH", "/pits/:id", `{"name":"Cistern"}`, `{"name":"Cellar"}`),
@@ -46,11 +53,11 @@ pub fn of_records() -> List<Write> {
   ]
 }
 
-pub fn new_token() -> Write {
-  Write { method: "POST", route: "/accounts/:id/token", id: 1 }
+pub fn new_token() -> Request {
+  Request { method: "POST", route: "/accounts/:id/token", id: 1 }
 }
 
-pub fn all() -> List<Write> { of_records() + [new_token()] }
+pub fn all() -> List<Request> { of_records() + [new_token()] }
 
 // The farmstead, and one more of each record, which nothing needs.
 pub fn set_up() {
@@ -60,7 +67,7 @@ pub fn set_up() {
   _ = dig.add_member("rae", "researcher")
 }
 
-pub fn Write.path(self) -> Text { @route.replace(":id", "{@id}") }
+pub fn Request.path(self) -> Text { @route.replace(":id", "{@id}") }
 
 pub fn records() -> List<Text> {
   ["types", "phases", "pits", "layers", "relations", "finds", "vessels", "accounts"].map(
