@@ -49,7 +49,7 @@ fn look_alikes() -> List<Text> {
   var names: List<Text> = ["FAÏENCE BLEUE", "Fai\u{308}ence bleue", "Faïence  bleue"]
   for space in allowed(char => char.is_space()) { names.push("Faïence{space}bleue") }
   for hidden in invisible_texts() { names.push("Fai{hidden}\u{308}ence bleue") }
-  names + ["\u{feff}Faïence bleue \u{200b}", "Faïence \u{200b} bleue"]
+  names + ["Faïence bleue\u{200b}", "\u{feff}Faïence bleue \u{200b}", "Faïence \u{200b} bleue"]
 }
 
 test "no record is added or renamed to look like another of its kind" {
@@ -81,6 +81,13 @@ test "a name has something to see" {
   for hidden in invisible_texts() {
     expect not is_name(hidden) and not is_name("{hidden} \u{200b}") and is_name("{hidden}a")
   }
+}
+
+test "no record is added with a name that doesn't show" {
+  with_server(() => {
+    dig.add_farmstead()
+    for kind in Kind.all { expect kind.add("\u{200b}").text_at("field") == "name" }
+  })
 }
 
 test "a name is taken if it matches another in capitals or in small letters" {

@@ -66,22 +66,3 @@ test "a type is renamed, and its name and years have their limits" {
     }
   })
 }
-
-test "a type can't be added twice under names that look the same" {
-  with_server(() => {
-    (name, twin) = each(
-      ("Faïence", "Fai\u{308}ence"),
-      ("Creamware", "Creamware\u{200b}"),
-      ("White salt glaze", "White\u{a0}salt glaze"),
-    )
-
-    _ = dig.add_type(name, 1700, 1800)
-    expect director().post("/types", json.object().put("name", twin).finish()).status() == 409
-  })
-}
-
-test "a type's name can't be invisible" {
-  with_server(() => {
-    expect director().post("/types", `{"name":"\u200b"}`).text_at("field") == "name"
-  })
-}
