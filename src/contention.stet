@@ -47,10 +47,13 @@ pub fn lock_finds_and_read_types(cataloger: Cataloger, edit tx: Tx, ids: [Int]) 
   tx.all<Int>("select type_id from {finds} where id = any({ids}) for key share")
 }
 
-// The lower id is locked first, whichever way round the two are merged.
+// The lower id is locked first, whichever way round the two are merged. A plain `for update` would
+// also hold up a new relation of either layer, and could deadlock with it.
 pub fn lock_layers(cataloger: Cataloger, edit tx: Tx, one: Int, other: Int) {
   layers = access.layers_to_change(cataloger)
-  _ = tx.all<Int>("select id from {layers} where id in ({one}, {other}) order by id for update")
+  _ = tx.all<Int>(
+    "select id from {layers} where id in ({one}, {other}) order by id for no key update"
+  )
 }
 
 // ## Lines
