@@ -2,19 +2,17 @@
 """Has eight writers send the largest writes without pause, on a dig that's as large as NOTES.md covers.
 No write may fail, deadlock, or take over 2 seconds."""
 import itertools
-import os
 import random
-import subprocess
 import time
 from concurrent.futures import ThreadPoolExecutor
 
-from server import answer_to, call, count_deadlocks, run, write
+from server import call, count_deadlocks, run, run_sql, send
 
 WRITERS = 8
 numbers = itertools.count()
 
 # Each layer lies over the two before it. Each writer has one of 3,000 finds, and a type for just those.
-STATEMENTS = f"""
+DIG = f"""
     insert into pottery_type (name) select 'Ware ' || n from generate_series(1, {WRITERS} + 1) n;
     insert into layer (name) select 'Layer ' || n from generate_series(1, 4990) n;
     insert into relation (above_id, below_id)
@@ -34,21 +32,21 @@ def full_layer(writer):
 
 def merge(writer):
     kept = call("POST", "/layers", {"name": f"Merged {next(numbers)}"})["id"]
-    assert write(("POST", f"/layers/{full_layer(writer)}/merge", {"into_id": kept})) == 200
+    assert send("POST", f"/layers/{full_layer(writer)}/merge", {"into_id": kept}).status == 200
 
 
 def relate(writer):
     """Adds a relation that's the writer's own, and takes it back."""
     pair = {"above_id": random.randrange(4000, 4990), "below_id": 3000 + writer}
-    status, added = answer_to(("POST", "/relations", pair))
-    assert status == 201 and write(("DELETE", f"/relations/{added['id']}")) == 204
+    status, added = send("POST", "/relations", pair)
+    assert status == 201 and send("DELETE", f"/relations/{added['id']}").status == 204
 
 
 def rejoin(writer):
     pieces = [{"find_id": find, "fragments": 1} for find in range(1, 1001)]
     name = random.choice([f"Vessel {writer}"] * 3 + ["Vessel 1"])
     expected = 200 if name == f"Vessel {writer}" else 409
-    assert write(("PUT", f"/vessels/{writer}", {"name": name, "pieces": pieces})) == expected
+    assert send("PUT", f"/vessels/{writer}", {"name": name, "pieces": pieces}).status == expected
 
 
 def correct(_writer):
@@ -60,10 +58,10 @@ def correct(_writer):
         (("PATCH", f"/layers/{layer}", {"name": f"Layer {neighbor}"}), (404, 409)),
         (("DELETE", f"/layers/{neighbor}"), (409,)),
     ])
-    assert write(request) in allowed, request
+    assert send(*request).status in allowed, request
 
 
-def race(writers, seconds, jobs):
+def keep_writing(writers, seconds, jobs):
     end = time.monotonic() + seconds
 
     def keep_at(writer, job):
@@ -74,17 +72,17 @@ def race(writers, seconds, jobs):
 
 
 def check():
-    subprocess.run(["psql", "-q", "-c", STATEMENTS, os.environ["DATABASE_URL"]], check=True)
+    run_sql(DIG)
     for writer in range(1, WRITERS + 1):
         call("POST", "/vessels", {"name": f"Vessel {writer}", "pieces": [{"find_id": 1, "fragments": 1}]})
 
     jobs = [merge, relate, rejoin, correct]
     with ThreadPoolExecutor(WRITERS) as writers:
-        race(writers, 5, [merge] + [relate] * 7)
-        race(writers, 5, [merge] * 8)
-        race(writers, 5, [rejoin] * 8)
+        keep_writing(writers, 5, [merge] + [relate] * 7)
+        keep_writing(writers, 5, [merge] * 8)
+        keep_writing(writers, 5, [rejoin] * 8)
         for _ in range(5):
-            race(writers, 2, [merge] + random.choices(jobs, k=7))
+            keep_writing(writers, 2, [merge] + random.choices(jobs, k=7))
 
     rows = call("GET", "/tables/type-by-phase")["rows"]
     assert [row["total"] for row in rows[:WRITERS]] == [3000 * 1000] * WRITERS

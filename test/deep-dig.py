@@ -1,41 +1,24 @@
 #!/usr/bin/env python3
 """Runs the built server on a dig that's 1,000 layers deep with many routes down, and then grows it
 to 5,000 layers and 10,000 relations. Then it merges some. No request may take over 2 seconds."""
-import json
-import os
 import re
-import subprocess
-import time
-import urllib.error
 from concurrent.futures import ThreadPoolExecutor
 
-from server import call, every_page, run
+from server import call, every_page, run, run_sql
 
 DEPTH = 1000
 
 
-def timed(method, path, body=None):
-    """Returns the reply's JSON, even if it's a refusal with 409."""
-    began = time.monotonic()
-    try:
-        reply = call(method, path, body)
-    except urllib.error.HTTPError as refusal:
-        assert refusal.code == 409, (method, path, refusal.code)
-        reply = json.load(refusal)
-    assert time.monotonic() - began < 2, (method, path)
-    return reply
-
-
 def add_layer(name):
-    return timed("POST", "/layers", {"name": name})["id"]
+    return call("POST", "/layers", {"name": name})["id"]
 
 
 def relate(pair):
-    return timed("POST", "/relations", {"above_id": pair[0], "below_id": pair[1]})
+    return call("POST", "/relations", {"above_id": pair[0], "below_id": pair[1]}, or_refused_with=409)
 
 
 def by_sequence(deposit):
-    dated = timed("GET", f"/dates/{deposit}")["by_sequence"]
+    dated = call("GET", f"/dates/{deposit}")["by_sequence"]
     return dated["earliest_date"], dated["layer_id"]
 
 
@@ -54,8 +37,8 @@ def dig_two_wide(catalogers):
     assert all("id" in reply for reply in catalogers.map(relate, pairs))
 
     (source, neighbor), top = levels[0], levels[-1]
-    ware = timed("POST", "/types", {"name": "Pearlware", "first_year": 1775, "last_year": 1830})
-    timed("POST", "/finds", {"layer_id": source, "type_id": ware["id"], "fragments": 1})
+    ware = call("POST", "/types", {"name": "Pearlware", "first_year": 1775, "last_year": 1830})
+    call("POST", "/finds", {"layer_id": source, "type_id": ware["id"], "fragments": 1})
     assert [by_sequence(f"layers/{layer}") for layer in top] == [(1775, source)] * 2
     assert by_sequence(f"layers/{neighbor}") == (None, None)
 
@@ -68,49 +51,48 @@ def dig_two_wide(catalogers):
 def grow_to_full_size(catalogers, levels):
     """Adds layers over the top of the dig, and puts all but the bottom one in too early a phase."""
     (source, neighbor), top = levels[0], levels[-1]
-    early = timed("POST", "/phases", {"name": "Tenancy", "first_year": 1720, "last_year": 1760})["id"]
-    late = timed("POST", "/phases", {"name": "Quarter", "first_year": 1761, "last_year": 1810})["id"]
-    pit = timed("POST", "/pits", {"name": "Cellar"})["id"]
+    early = call("POST", "/phases", {"name": "Tenancy", "first_year": 1720, "last_year": 1760})["id"]
+    late = call("POST", "/phases", {"name": "Quarter", "first_year": 1761, "last_year": 1810})["id"]
+    pit = call("POST", "/pits", {"name": "Cellar"})["id"]
 
     # One request for each of these would take over a minute.
-    statements = f"""
+    run_sql(f"""
         insert into layer (name) select 'Spread ' || n from generate_series(2061, 5000) n;
         insert into relation (above_id, below_id)
           select id, below from layer, unnest(array{top}) below where name like 'Spread%';
         insert into find (layer_id, type_id, fragments, intrusive)
           select layer.id, pottery_type.id, 1, true from layer, pottery_type, generate_series(1, 10);
         update layer set pit_id = {pit}, phase_id = case id when {source} then {late} else {early} end
-        """
-    subprocess.run(["psql", "-q", "-c", statements, os.environ["DATABASE_URL"]], check=True)
+        """)
     shortcuts = [(level[0], source) for level in levels[2:86]]
     assert all("id" in reply for reply in catalogers.map(relate, shortcuts))
     assert len(list(every_page("/relations"))) == 10_000
 
-    layers = list(every_page("/dates/layers", timed))
+    layers = list(every_page("/dates/layers"))
     over = [layer["id"] for layer in layers if layer["id"] > neighbor]
     assert len(layers) == 5000 and len(over) == 4938
     dated = {"earliest_date": 1775, "layer_id": source}
     assert [layer["id"] for layer in layers if layer["by_sequence"] == dated] == [source] + over
 
-    flags = timed("GET", "/flags")["items"]
+    flags = call("GET", "/flags")["items"]
     assert [(flag["layer_id"], flag["problem"], flag["below_id"]) for flag in flags] == [
         (layer, problem, source) for layer in over for problem in ["over_later_finds", "over_later_phase"]
     ]
     assert flags == [flag for layer in layers for flag in layer["flags"]]
     for deposit in [f"phases/{early}", f"pits/{pit}"]:
         assert by_sequence(deposit) == (1775, source)
-        assert timed("GET", f"/dates/{deposit}")["flags"] == flags
+        assert call("GET", f"/dates/{deposit}")["flags"] == flags
     assert "error" in relate((source, over[-1]))
 
 
 def merge(pair):
-    return timed("POST", f"/layers/{pair[0]}/merge", {"into_id": pair[1]})
+    return call("POST", f"/layers/{pair[0]}/merge", {"into_id": pair[1]}, or_refused_with=409)
 
 
 def merge_at_full_size(catalogers, levels):
     """Makes one layer of each of the top levels. Each of the topmost is in 2,942 relations."""
     source, top = levels[0][0], levels[-1]
-    totals = timed("GET", "/tables/type-by-phase")["rows"]
+    totals = call("GET", "/tables/type-by-phase")["rows"]
     for pair in [(top[0], source), (source, top[0])]:
         named = re.findall(r'"(\w+)"', merge(pair)["error"])
         assert [int(name[:-1]) for name in named] == list(range(999, 979, -1))
@@ -125,7 +107,7 @@ def merge_at_full_size(catalogers, levels):
     assert [reply["id"] for reply in catalogers.map(merge, pairs)] == [kept for _, kept in pairs]
     assert len(list(every_page("/relations"))) == 10_000 - 2940 - 3 * 60 - 2
     assert by_sequence(f"layers/{turf}") == (1775, source)
-    assert [row["total"] for row in timed("GET", "/tables/type-by-phase")["rows"]] == [
+    assert [row["total"] for row in call("GET", "/tables/type-by-phase")["rows"]] == [
         row["total"] for row in totals
     ]
 

@@ -1,34 +1,23 @@
 #!/usr/bin/env python3
 """Has the built server merge two layers into each other at once, while finds are added to both. Then
 two copies of it race merges with other changes to relations, since one would have those wait in line."""
-import urllib.error
 from concurrent.futures import ThreadPoolExecutor
 
-from server import call, count_deadlocks, run, serving, write
+from server import call, count_deadlocks, race, run, send, serving
 
 
-def post(request):
-    """Returns the status, or 200 for any success."""
-    try:
-        call("POST", *request)
-        return 200
-    except urllib.error.HTTPError as refusal:
-        return refusal.code
+def merge(gone, kept):
+    return "POST", f"/layers/{gone}/merge", {"into_id": kept}
+
+
+def relation(above, below):
+    return "POST", "/relations", {"above_id": above, "below_id": below}
 
 
 def race_on_two_copies(catalogers):
-    def race(*posts):
-        return list(catalogers.map(write, [("POST", *sent, copy) for copy, sent in enumerate(posts)]))
-
-    def merge(gone, kept):
-        return f"/layers/{gone}/merge", {"into_id": kept}
-
-    def relation(above, below):
-        return "/relations", {"above_id": above, "below_id": below}
-
     for attempt in range(90):
         a, b, c, d = (call("POST", "/layers", {"name": f"{name} {attempt}"})["id"] for name in "ABCD")
-        assert [post(relation(a, b)), post(relation(c, d))] == [200, 200]
+        assert [send(*relation(a, b)).status, send(*relation(c, d)).status] == [201, 201]
 
         # The first two would each make a loop with the merge. The merge passes the third on itself.
         other, outcomes = [
@@ -36,7 +25,7 @@ def race_on_two_copies(catalogers):
             (relation(b, c), [[200, 409], [409, 201]]),
             (relation(c, a), [[200, 409], [200, 201]]),
         ][attempt % 3]
-        statuses = race(merge(d, a), other)
+        statuses = race(catalogers, [(*merge(d, a), 0), (*other, 1)])
         assert statuses in outcomes, (other, statuses)
 
 
@@ -45,16 +34,16 @@ def check():
     with ThreadPoolExecutor(4) as catalogers:
         for attempt in range(30):
             pair = [call("POST", "/layers", {"name": f"{side} {attempt}"})["id"] for side in "EW"]
-            finds = [("/finds", {"layer_id": id, "type_id": ware, "fragments": 1}) for id in pair]
-            assert [post(find) for find in finds] == [200, 200]
+            finds = [("POST", "/finds", {"layer_id": id, "type_id": ware, "fragments": 1}) for id in pair]
+            assert [send(*find).status for find in finds] == [201, 201]
 
-            merges = [(f"/layers/{gone}/merge", {"into_id": kept}) for kept, gone in [pair, pair[::-1]]]
-            statuses = list(catalogers.map(post, merges + finds))
+            merges = [merge(gone, kept) for kept, gone in [pair, pair[::-1]]]
+            statuses = race(catalogers, merges + finds)
             assert sorted(statuses[:2]) == [200, 400], statuses
             kept = statuses.index(200)
-            assert statuses[2 + kept] == 200 and statuses[3 - kept] in (200, 400), statuses
+            assert statuses[2 + kept] == 201 and statuses[3 - kept] in (201, 400), statuses
             dates = call("GET", f"/dates/layers/{pair[kept]}")
-            assert dates["fragments"]["total"] == 2 + statuses[2:].count(200)
+            assert dates["fragments"]["total"] == 2 + statuses[2:].count(201)
 
         with serving(copy=1):
             race_on_two_copies(catalogers)

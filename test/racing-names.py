@@ -4,10 +4,9 @@ import random
 import time
 from concurrent.futures import ThreadPoolExecutor
 
-from server import answer_to, call, count_deadlocks, run, write
+from server import call, count_deadlocks, race, run, send
 
 WRITERS = 8
-TAKEN = (409, {"error": "That name is taken."})
 
 # What a new record of each kind needs beside its name.
 KINDS = {"layers": {}, "pits": {}, "phases": {"first_year": 1720, "last_year": 1760}, "types": {}}
@@ -29,11 +28,15 @@ def names_of(kind):
     return listed(kind, "name")
 
 
+def expect_taken(request):
+    answer = send(*request)
+    assert answer == (409, {"error": "That name is taken."}), (request, answer)
+
+
 def trade_two_names(writers, kind):
     began = time.monotonic()
     for _ in range(50):
-        answers = list(writers.map(answer_to, [rename(kind, 1, "B"), rename(kind, 2, "A")]))
-        assert answers == [TAKEN] * 2, answers
+        list(writers.map(expect_taken, [rename(kind, 1, "B"), rename(kind, 2, "A")]))
     assert time.monotonic() - began < 5, kind
     assert names_of(kind) == ["A", "B", "C"]
 
@@ -41,21 +44,21 @@ def trade_two_names(writers, kind):
 def keep_trading(seconds):
     end = time.monotonic() + seconds
     while time.monotonic() < end:
-        assert answer_to(random.choice([rename("layers", 1, "B"), rename("layers", 2, "A")])) == TAKEN
+        expect_taken(random.choice([rename("layers", 1, "B"), rename("layers", 2, "A")]))
 
 
 def pass_three_names_round(writers):
     requests = [rename("layers", 1, "b"), rename("layers", 2, "c"), rename("layers", 3, "a")]
     for _ in range(50):
-        assert list(writers.map(answer_to, requests)) == [TAKEN] * 3
+        list(writers.map(expect_taken, requests))
     assert names_of("layers") == ["A", "B", "C"]
 
 
 def give_two_layers_one_name(writers):
     for _ in range(50):
-        statuses = list(writers.map(write, [rename("layers", 1, "D"), rename("layers", 2, "D")]))
+        statuses = race(writers, [rename("layers", 1, "D"), rename("layers", 2, "D")])
         assert (statuses, names_of("layers")) in [([200, 409], list("DBC")), ([409, 200], list("ADC"))]
-        assert [write(rename("layers", 1, "A")), write(rename("layers", 2, "B"))] == [200, 200]
+        assert send(*rename("layers", 1, "A")).status == send(*rename("layers", 2, "B")).status == 200
 
 
 def keep_about_three_of_each(seconds, kinds, names):
@@ -65,7 +68,7 @@ def keep_about_three_of_each(seconds, kinds, names):
         kind, name = random.choice(kinds), random.choice(names)
         ids = listed(kind, "id")
         if len(ids) < 3:
-            assert write(add(kind, name)) in (201, 409)
+            assert send(*add(kind, name)).status in (201, 409)
             continue
 
         id, other = random.sample(ids, 2)
@@ -74,7 +77,7 @@ def keep_about_three_of_each(seconds, kinds, names):
         if kind == "layers":
             choices += [(("POST", f"/layers/{id}/merge", {"into_id": other}), (200, 400, 404))]
         request, allowed = random.choice(choices)
-        assert write(request) in allowed, request
+        assert send(*request).status in allowed, request
 
 
 def race_any_names(writers, seconds, kinds, names):

@@ -6,7 +6,7 @@ import random
 import time
 from concurrent.futures import ThreadPoolExecutor
 
-from server import call, count_deadlocks, run, run_sql, serving, write
+from server import call, count_deadlocks, race, run, run_sql, send, serving
 
 CATALOGERS = 8
 numbers = itertools.count()
@@ -30,7 +30,7 @@ def replace_while_deleting(catalogers, find, deleting_copy, tries=200):
     for _ in range(tries):
         path = f"/vessels/{call('POST', '/vessels', vessel([find]))['id']}"
         requests = [("PUT", path, vessel([find])), ("DELETE", path, None, deleting_copy)]
-        statuses = list(catalogers.map(write, requests))
+        statuses = race(catalogers, requests)
         assert statuses in ([200, 204], [404, 204]), statuses
     assert call("GET", "/vessels")["items"] == []
 
@@ -48,11 +48,12 @@ def keep_about_three_vessels(seconds, finds):
     while time.monotonic() < end:
         listed = call("GET", f"/vessels?find_id={finds[0]}")["items"]
         if len(listed) < 3:
-            assert write(("POST", "/vessels", vessel(finds))) == 201
+            assert send("POST", "/vessels", vessel(finds)).status == 201
         elif random.random() < 0.7:
-            assert write(("PUT", f"/vessels/{random.choice(listed)['id']}", vessel(finds))) in (200, 404)
+            path = f"/vessels/{random.choice(listed)['id']}"
+            assert send("PUT", path, vessel(finds)).status in (200, 404)
         else:
-            assert write(("DELETE", f"/vessels/{random.choice(listed)['id']}")) in (204, 404)
+            assert send("DELETE", f"/vessels/{random.choice(listed)['id']}").status in (204, 404)
 
 
 def race_any_writes(catalogers, add_find, other_type):
@@ -70,7 +71,7 @@ def race_any_writes(catalogers, add_find, other_type):
             choices += [(("PATCH", path, edit), (200, 404, 409)), (("DELETE", path), (204, 409))]
 
         requests, allowed = zip(*random.sample(choices, CATALOGERS))
-        statuses = list(catalogers.map(write, requests))
+        statuses = race(catalogers, requests)
         assert all(status in ones for status, ones in zip(statuses, allowed)), (requests, statuses)
 
 

@@ -1,4 +1,5 @@
 """Starts the built server and calls it, for the scripts in this folder."""
+import collections
 import contextlib
 import fcntl
 import json
@@ -9,6 +10,8 @@ import urllib.error
 import urllib.request
 
 TOKEN = "the-admin-token-for-this-script"
+
+Answer = collections.namedtuple("Answer", "status body")
 
 
 def port_of(copy):
@@ -25,26 +28,29 @@ def open_reply(method, path, body=None, copy=0):
     return urllib.request.urlopen(request, timeout=60)
 
 
-def call(method, path, body=None):
-    with open_reply(method, path, body) as reply:
-        return json.load(reply)
-
-
-def answer_to(request):
+def send(method, path, body=None, copy=0):
     """Returns the status and any JSON. The answer has to come within 2 seconds, even if it's a refusal."""
     began = time.monotonic()
     try:
-        reply = open_reply(*request)
+        reply = open_reply(method, path, body, copy)
     except urllib.error.HTTPError as refusal:
         reply = refusal
     with reply:
-        body = json.loads(reply.read() or "null")
-    assert time.monotonic() - began < 2, request
-    return reply.status, body
+        answer = Answer(reply.status, json.loads(reply.read() or "null"))
+    assert time.monotonic() - began < 2, (method, path)
+    return answer
 
 
-def write(request):
-    return answer_to(request)[0]
+def call(method, path, body=None, or_refused_with=None):
+    """Sends a request that has to succeed, or else get just that refusal, and returns its JSON."""
+    answer = send(method, path, body)
+    assert 200 <= answer.status < 300 or answer.status == or_refused_with, (method, path, answer)
+    return answer.body
+
+
+def race(senders, requests):
+    """Has a pool of threads send these at once, and returns their statuses."""
+    return list(senders.map(lambda request: send(*request).status, requests))
 
 
 def run_sql(statements):
@@ -67,11 +73,11 @@ def wait_for(server, copy):
     raise TimeoutError("the server didn't start")
 
 
-def every_page(path, send=call):
-    page = send("GET", path)
+def every_page(path):
+    page = call("GET", path)
     yield from page["items"]
     while page.get("next"):
-        page = send("GET", f"{path}?after={page['next']}")
+        page = call("GET", f"{path}?after={page['next']}")
         yield from page["items"]
 
 
