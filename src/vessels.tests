@@ -66,7 +66,7 @@ test "bad pieces are refused first, then an unknown vessel or a taken name, and 
   })
 }
 
-// test/large-dig.py records a vessel of the largest size.
+// test/largest-records.py records a vessel of the largest size.
 test "a vessel has at most 1,000 pieces" {
   pieces = List.filled_by(1001, at => ListedPiece { find_id: at + 1, fragments: 1 })
   expect are_pieces(pieces[..1000]) and not are_pieces(pieces)
