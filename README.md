@@ -1,19 +1,26 @@
 # Dating layers by pottery
 
-An HTTP service for one excavation. It turns counts of pottery fragments into dates for layers, pits
-and phases, dates them by their order in the ground too, flags the deposits whose finds or order
-disagree with their phase, and makes type-by-phase tables of fragments or of rejoined vessels. It
-keeps its data in Postgres 14 or later, built with ICU as the usual packages are.
+This is an HTTP service for the team of one excavation, where broken pottery is the main clue to age.
+Catalogers count the fragments of each type in each layer. The director gives the years in which each
+type was made, and groups the layers into phases.
+
+From those counts, and from the order of the layers in the ground, the service dates each layer, pit
+and phase. It flags the ones whose finds or order disagree with their phase. It also makes
+type-by-phase tables, of fragments or of the vessels that were rejoined from them.
 
 ## Running it
 
-`stet build` writes the server to tmp/main. Give it an empty UTF8 database, and it makes its tables.
+You need Postgres 14 or later, built with ICU as the usual packages are, and an empty UTF8 database,
+which is called `dig` here. The server makes its own tables. This builds it, starts it, and waits until
+it says `ok`:
 
+    stet build
     export DATABASE_URL=postgres://localhost/dig ADMIN_TOKEN=$(openssl rand -hex 16)
     tmp/main &
+    curl -fs -w '\n' --retry 5 --retry-all-errors 127.0.0.1:8080/healthz
 
 It listens on 127.0.0.1:8080, unless HOST and PORT say otherwise. Set HOSTS to any names that it's
-called by. The admin's token signs in as a director. This dates a first layer:
+called by. The admin's token signs in as a director. In the same shell, this dates a first layer:
 
     api() { curl -s -w '\n' -H "Authorization: Bearer $ADMIN_TOKEN" "127.0.0.1:8080$@"; }
     api /types --json '{"name": "Delft", "first_year": 1600, "last_year": 1802}'
@@ -51,9 +58,12 @@ Its own finds give 1600. By sequence it's 1762, from 12A, whose Creamware flags 
      "flags":[{"layer_id":2,"layer_name":"Yard","pit_id":null,"phase_id":1,
                "problem":"over_later_finds","type_ids":[2],"below_id":1}]}
 
-Now 12A can't be put over the yard. That gets 409:
+Now try to put 12A over the yard:
 
     api /relations --json '{"above_id": 1, "below_id": 2}'
+
+That gets 409, since no layer can lie beneath itself:
+
     {"error":"That would put a layer beneath itself, by this loop: \"12A\" over \"Yard\"."}
 
 ## Looking after it
@@ -64,7 +74,8 @@ while it can't. It may lag by a few seconds, and recovers with no restart.
 A request is answered within 2 seconds on a dig of up to 5,000 layers, 10,000 relations and 100,000
 finds, with up to 3,000 finds in a layer that's merged away, and three reports at once. That's for up
 to eight writers at the same moment, even if they write to the same vessels or their names clash. More
-is still accepted, and may be slower.
+is still accepted, and may be slower. In one measurement, eight writers of 1,000-piece vessels took up
+to 2.4 s on a brand-new database, and under 0.9 s once Postgres had analyzed it.
 
 **Restoring a backup brings back the accounts and tokens that were ended since it was made.** So
 before the team is let back in, the director should sign in with the admin's token, which isn't in
@@ -113,9 +124,12 @@ Anyone who's signed in can read everything but the accounts.
 ## Merging two layers
 
 If two layers turn out to be one, a cataloger or the director merges them. **A merge can't be undone.**
-Here layer 2 goes and layer 1 is kept. The reply is the kept layer:
+After the examples above, this merges the yard (layer 2) into 12A (layer 1):
 
     api /layers/2/merge --json '{"into_id": 1}'
+
+The reply is the layer that's kept:
+
     {"id":1,"name":"12A","pit_id":null,"phase_id":1}
 
 - The kept layer's id, name, pit and phase stay as they are, even if it has no pit or phase. The
@@ -158,94 +172,47 @@ NOTES.md has the choices that were made where the brief is silent.
 
 ## What's proved, and what's tested
 
-**Proved.** These rules hold whenever the calculations in src/dating.stet, src/phasing.stet,
-src/sequence.stet and src/tabulation.stet return an answer, whatever records they're given.
-
-Dates and counts:
+**These rules are proved** for the calculations in src/dating.stet, src/phasing.stet,
+src/sequence.stet and src/tabulation.stet, whenever they return an answer:
 - The earliest date is the latest starting year among the datable finds that aren't intrusive.
 - The mean date is the count-weighted mean of the types' middle years, to the nearest tenth, and
   never falls outside the years in which they were made.
 - An undated type counts in the total, and moves neither date.
 - A vessel counts once in a deposit, however many pieces it has there.
-- `without_intrusive` follows those same rules, and an intrusive find never moves its figures. A vessel
-  counts there once if any of its pieces in that deposit isn't intrusive, and otherwise not at all.
-
-The order of layers:
-- The check of a new relation finds a loop just when the relation would put a layer beneath itself.
-- If there's no loop already, the check of a merge finds one just when the merge would make one.
+- `without_intrusive` follows those same rules, and an intrusive find never moves its figures.
+- The check of a new relation finds a loop just when it would put a layer beneath itself. If there's
+  no loop already, the check of a merge finds one just when the merge would make one.
 - A date by sequence is the latest of the earliest dates of the deposit's layers and all those beneath
-  them. It names a layer that has that date, with ties settled as NOTES.md says.
-- If there's no loop, no layer's date moves that of a layer beneath it.
-
-Flags:
-- `finds_too_late` and `finds_too_early` are raised just when the table of problems above says. Each
-  names all the types at fault and no others, and always at least one.
-- For `over_later_finds`, a layer's phase is compared with the layer beneath that has the latest
-  earliest date. For `over_later_phase`, it's the one whose phase starts latest. The lowest id wins a
-  tie. The flag is raised just when that year is after the upper layer's phase, and
-  `over_later_finds` names just the types that are too late.
+  them, and names a layer that has it. If there's no loop, no layer's date moves one beneath it.
+- `finds_too_late` and `finds_too_early` are raised just when the table of problems above says, and name
+  just the types at fault. The other two flags are raised just when the latest earliest date, or the
+  latest start of a phase, among the layers beneath is after the layer's own phase.
 - Among the finds that are compared with a phase, an intrusive or undated one neither raises a flag nor
   hides one.
+- A type-by-phase table has a row for each type, and a column for each phase and for the layers with
+  none. Each cell and total has the right fragments, or counts each of its vessels once.
 
-Type-by-phase tables:
-- There's a row for each type, dated or not, and a column for each phase and for the layers with none.
-- A cell has the fragments of its type in its phase, or counts each of those vessels once. The totals
-  of the rows, the columns and the whole dig count in the same way, undated types included.
-- A column's figures, with and without intrusions, are worked out as a deposit's are.
-- The rows of the table of fragments add up to its total.
+The proofs don't cover reading the records, passing the right ones to each calculation, or putting the
+answers into a reply. Those are only tested. So is each layer's earliest date as it's used for
+`by_sequence` and for choosing the layer beneath, because the database works that out.
 
-**Where the proofs stop.** They don't cover reading the records from the database, or putting the
-answers into a reply. So these are only tested:
-- That a deposit or a column gets the right finds, each with its own count, years and intrusive mark,
-  that every relation and every layer beneath is read, and that a table gets each type and phase once.
-- The earliest date of each layer as it's used for `by_sequence` and for choosing the layer beneath,
-  which the database works out. So it's only tested that intrusive finds and undated types never move
-  a date by sequence, or change which layer is chosen.
-- That each check for a flag is given the right phase and the right layer beneath, that the flag is
-  listed under its own layer, pit and phase, and that it names no type twice.
-
-**Checked on every write,** by the database:
+**The database checks these rules on every write:**
 - Vessels hold no more fragments than were counted, and a vessel's pieces are all of one type.
 - No record is deleted while another needs it.
 - No relation is recorded twice, or puts a layer directly over itself.
-- Two records of one kind, apart from accounts, never share a name (NOTES.md says which count as one).
-- A cataloger who adds or edits a layer can't set or change its phase. That those writes ask for this
-  check, and that it works, is only tested. It doesn't cover deleting a layer or merging it away.
+- Two records of one kind, apart from accounts, never share a name.
 
-**Only tested:**
-- Storing the records, reading them for each report, the table's order, and the replies. Generated
-  digs are entered, and then corrected, moved, related, regrouped, merged and deleted. After each
-  step, the dates, the flags and both tables are compared with a plain model.
-- That each new relation is checked for a loop, even against those that are sent at the same moment,
-  and which layers a refusal names. The server checks this and the database doesn't, so a relation
-  that's inserted by hand isn't checked.
-- What a merge does to the finds and the relations, that it's checked for a loop first, and which
-  layers its refusal names. So it's only tested that a merge leaves each type's totals as they were,
-  and that it's saved whole or not at all, under faults and beside other writes, on one server or two.
-- That no request takes over 2 seconds on a dig of 5,000 layers and 10,000 relations that's 1,000
-  deep. That's tried with three catalogers at work, and with 100,000 finds, three reports at once and
-  a merge that moves 3,000 finds.
-- That writes to the same vessels at once never deadlock, and each takes under 2 seconds. It's tried
-  with eight catalogers, who also edit and delete the vessels' finds. Writes to vessels take turns, so
-  each waits for those ahead of it.
-- That each of eight writers is answered within 2 seconds on the largest dig, in any mix of merges of
-  3,000 finds, new relations, vessels of 1,000 pieces and corrections. That's tried on one server.
-- That writes whose names clash never deadlock, and each takes under 2 seconds. It's tried with eight
-  writers who add, rename, delete and merge a few types, phases, pits and layers.
-- The roles. Every route is tried as each role, while the test watches the tables that the role
-  mustn't change, and each layer's phase.
-- That a cataloger can't delete a layer that's in a phase, or merge it into another. Generated
-  revisions are also sent by a cataloger, and none may change which layers a phase has.
-- Ending a token. Each write checks its token again in its own transaction. Every route that writes
-  is held open while its token is replaced or its account is deleted, and has to change nothing.
-- Retries. Every route that writes is sent twice under one key, and a test fails if a new one is
-  left out. Crashes and faults in the middle of a write are only tried for a new vessel and a merge,
-  and a lost reply for a new find.
-- That no name in a query is ignored. Every route, including a new one, is sent the names that any
-  route takes, and some that none does.
-- Which names count as one. The database's rule is compared with a plain model, for every letter that
-  has a case.
-- Upgrades. The server is started on older databases with drawn names, including those that the
-  upgrade itself would give. It has to keep every record, and rename only the blank and later ones.
-- The health check, with a database that refuses connections, goes silent or hangs up.
-- Writes that race, for the few pairs in the tests, and in only some of their orders.
+**These are only tested:**
+- The records are stored and corrected rightly, and every report agrees with a plain model.
+- Each new relation and merge is checked for a loop. A relation that's inserted by hand isn't.
+- A merge keeps each type's totals, and is saved whole or not at all.
+- Each role changes only what it may, and a cataloger never changes which layers a phase has.
+- A token that has ended changes nothing, and a retry isn't counted twice. Faults in the middle of a
+  write are only tried for a new vessel, a merge and a new find.
+- No name in a query is ignored, and names of records count as one just as NOTES.md says.
+- An upgrade keeps every record, and renames only those whose names are blank or already taken.
+- The health check notices a database that's out of reach.
+- Requests are answered within 2 seconds at the limits above. Eight writers are only timed on one
+  server.
+- Writes that race don't spoil the records or deadlock. Only some mixes and orders are tried, and on
+  two servers only merges, relations, and a vessel that's replaced while it's deleted.
